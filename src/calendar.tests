@@ -1,0 +1,44 @@
+fn three_months() -> Calendar {
+  Calendar {
+    months: [
+      Month { name: "Frost", days: 30 },
+      Month { name: "High Feast", days: 1 },
+      Month { name: "Sun", days: 29 },
+    ],
+    first_year: 1492,
+  }
+}
+
+test "the days on each side of a month's end and a year's end" {
+  calendar = three_months()
+  expect calendar.date_of(1) == Date { year: 1492, month: 0, day: 1 }
+  expect calendar.date_of(30) == Date { year: 1492, month: 0, day: 30 }
+  expect calendar.date_of(31) == Date { year: 1492, month: 1, day: 1 }
+  expect calendar.date_of(60) == Date { year: 1492, month: 2, day: 29 }
+  expect calendar.date_of(61) == Date { year: 1493, month: 0, day: 1 }
+  expect calendar.date_of(0) == Date { year: 1491, month: 2, day: 29 }
+}
+
+test "a date that isn't in the calendar has no day number" {
+  (month, day) = each((0, 0), (0, 31), (1, 2), (3, 1), (-1, 1))
+  expect three_months().day_of(Date { year: 1492, month, day }) is none
+}
+
+test "a date that's too far off has no day number" {
+  year = each(Int.min_value(), -20_000_000, 20_000_000, Int.max_value())
+  expect three_months().day_of(Date { year, month: 0, day: 1 }) is none
+}
+
+test "each day is the next page of a tear-off calendar" (calendar: Calendar, day: Day) {
+  tomorrow = Day.of(day + 1) else return
+  today = calendar.date_of(day)
+  expected = if today.day < calendar.months[today.month].days {
+    Date { ..today, day: today.day + 1 }
+  } else if today.month + 1 < calendar.months.size {
+    Date { year: today.year, month: today.month + 1, day: 1 }
+  } else {
+    Date { year: today.year + 1, month: 0, day: 1 }
+  }
+
+  expect calendar.date_of(tomorrow) == expected
+}
