@@ -1,4 +1,5 @@
 // A campaign's calendar, and the conversions between its dates and day numbers.
+import ./names { Name }
 
 pub const max_day = 1_000_000_000
 
@@ -7,8 +8,11 @@ pub type Day = Int where -max_day <= it <= max_day
 pub type FirstYear = Int where -1_000_000_000 <= it <= 1_000_000_000
 pub type MonthLength = Int where 1 <= it <= 1_000_000
 
-pub data Month { name: Text, days: MonthLength }
-pub type Months = List<Month> where it.size > 0, "needs at least one month"
+pub data Month { name: Name, days: MonthLength }
+
+pub type Months = List<Month>
+  where it.size > 0, "needs at least one month",
+    names.are_distinct(it.map(month => month.name)), "can't have two months with the same name"
 
 pub data Calendar { months: Months, first_year: FirstYear = 1 }
 
@@ -65,4 +69,41 @@ pub fn Calendar.day_of(self, date: Date) -> Day? {
 
 pub proof fn day_converts_to_a_date_and_back(calendar: Calendar, day: Day) {
   claim calendar.day_of(calendar.date_of(day)) == day
+}
+
+pub fn Calendar.find_month(self, name: Str) -> Int? {
+  @months.find_where(month => names.are_same(month.name, name))
+}
+
+// Writes a day as a date, such as "12 Deepwinter 1492".
+pub fn Calendar.date_text(self, day: Day) -> Text {
+  date = @date_of(day)
+  "{date.day} {@months[date.month].name} {date.year}"
+}
+
+pub type BadDay = malformed | unknown_month(Text) | not_in_month(Month) | too_far
+
+BadDay is Shown {
+  fn text(self) -> Text {
+    match self {
+      :malformed => "expected a day number, or a date written as DAY MONTH YEAR"
+      :unknown_month(name) => "the calendar has no month named {name}"
+      :not_in_month(month) => "{month.name} has {month.days.with_noun("day", "days")}"
+      :too_far => "day numbers run from {(-max_day).with_commas()} to {max_day.with_commas()}"
+    }
+  }
+}
+
+// Reads a day number, or a date as `date_text` writes it.
+pub fn Calendar.parse_day(self, text: Str) -> Day {
+  if text.trim().to_int() is some(number) { return Day.of(number) else fail BadDay.too_far }
+
+  // A month's name may have spaces and digits in it, so it's all that lies between the numbers.
+  (day_text, some(rest)) = text.trim().cut(' ') else fail BadDay.malformed
+  (month_name, some(year_text)) = rest.cut_last(' ') else fail BadDay.malformed
+  day = day_text.to_int() else fail BadDay.malformed
+  year = year_text.to_int() else fail BadDay.malformed
+  month = @find_month(month_name) else fail BadDay.unknown_month(month_name)
+  if not 1 <= day <= @months[month].days { fail BadDay.not_in_month(@months[month]) }
+  @day_of(Date { year, month, day }) else fail BadDay.too_far
 }

@@ -42,3 +42,27 @@ test "each day is the next page of a tear-off calendar" (calendar: Calendar, day
 
   expect calendar.date_of(tomorrow) == expected
 }
+
+test "a date is written with its month's name" {
+  expect three_months().date_text(31) == "1 High Feast 1492"
+}
+
+test "a day is read from its number or its date" {
+  expect three_months().parse_day(each("31", " 31 ", "1 High Feast 1492", "1  high feast 1492"))
+    == 31
+  expect three_months().parse_day("-5") == -5
+}
+
+test "a day that can't be read says why" {
+  calendar = three_months()
+  expect calendar.parse_day(
+    each("", "Frost", "1 Frost", "one Frost 1", "1 Frost x")
+  ) fails :malformed
+  expect calendar.parse_day("1 Thaw 1492") fails :unknown_month("Thaw")
+  expect calendar.parse_day(each("0 Sun 1492", "30 Sun 1492")) fails :not_in_month(_)
+  expect calendar.parse_day(each("1000000001", "1 Sun 9000000000000000000")) fails :too_far
+}
+
+test "a written date reads back as the same day" (calendar: Calendar, day: Day) {
+  expect calendar.parse_day(calendar.date_text(day)) == day
+}
