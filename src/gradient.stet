@@ -1,0 +1,131 @@
+// The limit on how fast temperature may change across the map. It's all in exact decimals, so the
+// limit holds of the very figures that the almanac prints.
+
+pub type Celsius = Decimal(1)
+type Distance = Decimal(3)
+type Rate = Decimal(6)
+
+// These ranges are the widest round ones in which `allowed_gap` can't overflow.
+pub type Coordinate = Distance where -1_000_000 <= it <= 1_000_000
+pub type Limit = Rate where 0 <= it <= 100  // degrees for each unit of distance
+
+pub data Point { x: Coordinate, y: Coordinate }
+
+// The rule is |gap| <= limit * distance. Here both sides are squared, to avoid a square root, and
+// are in billionths of a degree.
+pub spec fn is_allowed(gap_in_tenths: Int, limit: Limit, a: Point, b: Point) -> Bool {
+  gap = gap_in_tenths * 100_000_000
+  dx = a.x.units - b.x.units
+  dy = a.y.units - b.y.units
+  gap * gap <= limit.units * limit.units * (dx * dx + dy * dy)
+}
+
+pub spec fn keeps_limit(temperatures: [Celsius], points: [Point], limit: Limit) -> Bool {
+  temperatures.size == points.size and every i in 0..points.size {
+    every j in 0..points.size {
+      is_allowed(temperatures[i].units - temperatures[j].units, limit, points[i], points[j])
+    }
+  }
+}
+
+// The most that the temperatures at two points may differ.
+fn allowed_gap(limit: Limit, a: Point, b: Point) -> Celsius {
+  claim result >= 0
+  claim every gap: Int {
+    is_allowed(gap, limit, a, b) == (-result.units <= gap <= result.units)
+  }
+
+  dx = a.x.units - b.x.units
+  dy = a.y.units - b.y.units
+  squared_billionths = i128(limit.units * limit.units) * (dx * dx + dy * dy)
+  Celsius.units(Int(squared_billionths / 10_000_000_000_000_000).isqrt())
+}
+
+spec fn are_close(temperatures: [Celsius], points: [Point], limit: Limit) -> Bool {
+  every i in 0..points.size {
+    every j in 0..points.size {
+      temperatures[j] <= temperatures[i] + allowed_gap(limit, points[i], points[j])
+    }
+  }
+}
+
+// Keeps the limit by cooling alone, and cools no point more than it has to.
+//
+// This is Dijkstra's algorithm, which settles the points from the coldest up. One pass over the
+// pairs wouldn't do, since gaps are rounded down, and so two short steps can allow less than one
+// long one.
+fn cooled(natural: [Celsius], points: [Point], limit: Limit) -> List<Celsius> {
+  proved require natural.size == points.size
+  claim result.size == points.size
+  claim are_close(result, points, limit)
+  claim if are_close(natural, points, limit) { result == natural }
+
+  var temperatures = copy natural, is_settled = List.filled(points.size, false)
+  while coldest_unsettled(temperatures, is_settled) is some(coldest) {
+    invariant temperatures.size == is_settled.size == points.size
+    invariant if are_close(natural, points, limit) { temperatures == natural }
+    invariant every i in 0..points.size {
+      every j in 0..points.size {
+        if is_settled[i] {
+          temperatures[j] <= temperatures[i] + allowed_gap(limit, points[i], points[j])
+            and (is_settled[j] or temperatures[i] <= temperatures[j])
+        }
+      }
+    }
+
+    cool_around(edit temperatures, coldest, points, limit)
+    is_settled[coldest] = true
+  }
+
+  temperatures
+}
+
+fn coldest_unsettled(temperatures: [Celsius], is_settled: [Bool]) -> Size? {
+  proved require temperatures.size == is_settled.size
+  claim if result is some(coldest) { coldest < is_settled.size and not is_settled[coldest] }
+  claim every i in 0..is_settled.size {
+    is_settled[i] or (result is some(coldest) and temperatures[coldest] <= temperatures[i])
+  }
+
+  var found: Size? = none
+  for i, temperature in temperatures {
+    if is_settled[i] { continue }
+    if found is some(coldest) and temperatures[coldest] <= temperature { continue }
+    found = i
+  }
+
+  found
+}
+
+// Cools each point that's too much warmer than the one at `center`.
+fn cool_around(edit temperatures: [Celsius], center: Size, points: [Point], limit: Limit) {
+  proved require center < temperatures.size == points.size
+  claim every i in 0..points.size {
+    temperatures[i] == min(
+      (old temperatures)[i],
+      (old temperatures)[center] + allowed_gap(limit, points[center], points[i]),
+    )
+  }
+
+  base = temperatures[center]
+  for i, point in points {
+    if temperatures[i] <= base { continue }
+    temperatures[i] = min(temperatures[i], base + allowed_gap(limit, points[center], point))
+  }
+}
+
+// Draws the temperatures together until they keep the limit. Each ends up halfway between what
+// cooling alone and warming alone would make it, so the warm side and the cold side give way
+// equally.
+pub fn limited(natural: [Celsius], points: [Point], limit: Limit) -> List<Celsius> {
+  proved require natural.size == points.size
+  claim keeps_limit(result, points, limit)
+  claim if keeps_limit(natural, points, limit) { result == natural }
+
+  low = cooled(natural, points, limit)
+  negated_high = cooled(natural.map(temperature => -temperature), points, limit)
+  List.filled_by(
+    points.size,
+    i => Celsius.units((low[i].units - negated_high[i].units).floor_div(2)),
+  )
+}
