@@ -1,0 +1,35 @@
+import ./calendar { Month }
+
+const winter = 0.0
+const summer = 1.0
+
+fn plain(band: Band) -> Terrain { Terrain { band, elevation: 0.0, coast: 0.0 } }
+
+test "the year turns on the middle of the coldest month" {
+  two_months = Calendar {
+    months: [Month { name: "Sun", days: 49 }, Month { name: "Ice", days: 51 }],
+  }
+
+  expect summer_share(two_months, 1, each(-25, 75, 175)) == 0.0
+  expect summer_share(two_months, 1, each(25, 125)) == 1.0
+  expect (summer_share(two_months, 1, each(50, 100)) - 0.5).abs() < 1e-9
+}
+
+test "each band's summer is warmer than its winter, even by the sea" {
+  terrain = Terrain { ..plain(each(Band.all)), coast: each(0.0, 1.0) }
+  expect terrain.normals(summer).temperature > terrain.normals(winter).temperature
+}
+
+test "a coast is milder, damper and windier" {
+  inland = plain(each(Band.all))
+  coast = Terrain { ..inland, coast: 1.0 }
+  expect coast.normals(winter).temperature > inland.normals(winter).temperature
+  expect coast.normals(summer).temperature < inland.normals(summer).temperature
+  expect coast.normals(summer).humidity > inland.normals(summer).humidity
+  expect coast.normals(summer).wind > inland.normals(summer).wind
+}
+
+test "it's 13 degrees colder two kilometres up" {
+  expect plain(:temperate).normals(summer).temperature == 21.0
+  expect Terrain { ..plain(:temperate), elevation: 2000.0 }.normals(summer).temperature == 8.0
+}
