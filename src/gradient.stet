@@ -2,7 +2,7 @@
 // limit holds of the very figures that the almanac prints.
 
 pub type Celsius = Decimal(1)
-type Distance = Decimal(3)
+pub type Distance = Decimal(3)
 type Rate = Decimal(6)
 
 // These ranges are the widest round ones in which `allowed_gap` can't overflow.
