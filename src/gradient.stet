@@ -3,7 +3,7 @@
 
 pub type Celsius = Decimal(1)
 pub type Distance = Decimal(3)
-type Rate = Decimal(6)
+pub type Rate = Decimal(6)
 
 // These ranges are the widest round ones in which `allowed_gap` can't overflow.
 pub type Coordinate = Distance where -1_000_000 <= it <= 1_000_000
