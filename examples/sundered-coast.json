@@ -21,7 +21,7 @@
   "regions": [
     { "name": "Gullhaven", "x": 0, "y": 0, "elevation": 5, "coast": 1, "band": "temperate" },
     { "name": "Elder Vale", "x": 170, "y": 20, "elevation": 250, "coast": 0.2, "band": "temperate" },
-    { "name": "Crow Pass", "x": 215, "y": 60, "elevation": 2100, "coast": 0, "band": "temperate" },
+    { "name": "Crow Pass", "x": 240, "y": 80, "elevation": 2100, "coast": 0, "band": "temperate" },
     { "name": "Wolfpine", "x": 260, "y": 520, "elevation": 300, "coast": 0.1, "band": "subarctic" },
     { "name": "The Rime", "x": 150, "y": 1100, "elevation": 40, "coast": 0.6, "band": "polar" },
     { "name": "Port Amber", "x": 90, "y": -480, "elevation": 20, "coast": 0.9, "band": "mediterranean" },

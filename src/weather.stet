@@ -1,0 +1,82 @@
+// A day's weather in every region, from the climates and the fronts.
+import ./calendar { Day }
+import ./campaign { Campaign }
+import ./climate { Normals }
+import ./fronts { Air, Compass, Sky }
+import ./gradient { Celsius }
+
+// Rain is in millimetres. Snow is in centimetres, each of which melts to about a millimetre.
+pub type Depth = Decimal(1)
+pub type Precipitation = dry | rain(Depth) | snow(Depth)
+pub type Percent = Int where 0 <= it <= 100
+
+pub type Weather {
+  pub readonly temperature: Celsius,
+  pub readonly cloud: Percent,
+  pub readonly precipitation: Precipitation,
+  pub readonly wind_speed: Int,  // km/h
+  pub readonly wind_from: Compass,
+}
+  claim if @precipitation is :snow(_) { @temperature < 0 }
+  claim if @precipitation is :rain(_) { @temperature >= 0 }
+
+// Returns the weather of each of the campaign's regions, in their order. It always works out the
+// whole map, since a region that isn't shown still pulls on its neighbours' temperatures.
+pub fn of_day(campaign: Campaign, day: Day) -> List<Weather> uses nothing {
+  claim result.size == campaign.regions.size
+  claim every i, a in campaign.regions {
+    every j, b in campaign.regions {
+      gradient.is_allowed(
+        result[i].temperature.units - result[j].temperature.units,
+        campaign.max_degrees_per_unit,
+        gradient.Point { x: a.x, y: a.y },
+        gradient.Point { x: b.x, y: b.y },
+      )
+    }
+  }
+
+  sky = Sky(campaign.fronts, campaign.seed)
+  summer_share = climate.summer_share(campaign.calendar, campaign.midwinter_month(), day)
+  points = campaign.regions.map(region => region.point())
+  normals = campaign.regions.map(region => region.terrain().normals(summer_share))
+  airs = points.map(point => sky.air_at(point, day))
+  natural = List.filled_by(points.size, i => natural_temperature(normals[i], airs[i]))
+  temperatures = gradient.limited(natural, points, campaign.max_degrees_per_unit)
+  List.filled_by(points.size, i => Weather(normals[i], airs[i], temperatures[i]))
+}
+
+// The temperature that a region would have if it had no neighbours.
+fn natural_temperature(normals: Normals, air: Air) -> Celsius {
+  Celsius.from_float(normals.temperature + normals.swing * air.warmth, :half_even)
+    else panic("the climates and the fronts have bounded temperatures")
+}
+
+// As the air gets damper, clouds form, then something falls from them, and then they fill the sky.
+const first_cloud = 0.15
+const first_drops = 0.62
+const full_cloud = 0.72
+const downpour = 1.0
+
+fn Weather.new(normals: Normals, air: Air, temperature: Celsius) -> Weather {
+  claim result.temperature == temperature
+
+  dampness = normals.humidity + 0.65 * air.storminess
+  cover = (dampness - first_cloud) / (full_cloud - first_cloud)
+  heaviness = max(dampness - first_drops, 0.0) / (downpour - first_drops)
+  depth = Depth.from_float(normals.downpour * heaviness * heaviness.sqrt(), :half_even)
+    else panic("the climates and the fronts have bounded dampness")
+  Weather {
+    temperature,
+    cloud: (100.0 * cover).round().to_int_clamped(0, 100),
+    precipitation: if depth == 0 {
+      :dry
+    } else if temperature < 0 {
+      :snow(depth)
+    } else {
+      :rain(depth)
+    },
+    wind_speed: (normals.wind * air.wind_strength).round().to_int()
+      else panic("the wind is finite"),
+    wind_from: air.wind_from,
+  }
+}
