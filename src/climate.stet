@@ -10,7 +10,7 @@ pub table Band | winter: F64 | summer: F64 | swing: F64 | winter_humidity: F64
   subarctic     | -17.0 | 15.0 | 9.0 | 0.48 | 0.48 | 11.0
   temperate     | -1.0  | 21.0 | 7.0 | 0.56 | 0.44 | 18.0
   mediterranean | 8.0   | 27.0 | 5.0 | 0.52 | 0.14 | 24.0
-  arid          | 12.0  | 34.0 | 5.0 | 0.16 | 0.04 | 10.0
+  arid          | 12.0  | 34.0 | 5.0 | 0.26 | 0.14 | 10.0
   tropical      | 24.0  | 28.0 | 2.0 | 0.34 | 0.70 | 40.0
 }
 

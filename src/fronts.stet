@@ -36,7 +36,7 @@ pub data Fronts {
 // What the passing systems are doing at one place on one day.
 pub data Air {
   storminess: F64,     // from -1 under a high to 1 in the heart of a low
-  warmth: F64,         // from about -1 in a cold snap to about 1 in a heat wave
+  warmth: F64,         // below -1 in a cold snap, and above 1 in a heat wave
   wind_strength: F64,  // as a multiple of the usual speed
   wind_from: Compass,
 }
@@ -77,8 +77,8 @@ pub fn Sky.air_at(self, point: Point, day: Day) -> Air {
   Air {
     storminess,
     // It's warm ahead of a low, and cold behind it.
-    warmth: @air_masses.sample_3d(ahead, left, age) - 0.15 * rise_ahead,
-    wind_strength: wind_ahead.hypot(wind_left) * (1.0 + storminess),
+    warmth: 1.2 * @air_masses.sample_3d(ahead, left, age) - 0.28 * rise_ahead,
+    wind_strength: wind_ahead.hypot(wind_left) * storminess.exp(),
     wind_from: @fronts.from.turned(-wind_left.atan2(wind_ahead) * 8.0 / tau),
   }
 }
