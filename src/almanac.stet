@@ -1,0 +1,85 @@
+// The almanac's text: a title, and then an entry for each day.
+import unicode
+import ./calendar { Day }
+import ./campaign { Campaign }
+import ./fronts { Compass }
+import ./weather { Percent, Precipitation, Weather }
+
+pub type Almanac {
+  campaign: Campaign,
+  shown: List<Int>,  // positions in the campaign's regions
+  name_width: Int,
+}
+
+pub data UnknownRegion { name: Text }
+
+// Shows the named regions once each, in the order given, or all of them if none is named.
+pub fn Almanac.new(take campaign: Campaign, region_names: [Text]) -> Almanac {
+  var shown = List<Int>()
+  for name in region_names {
+    shown.push_unique(campaign.find_region(name) else fail UnknownRegion { name })
+  }
+
+  if shown.is_empty() { shown = List.filled_by(campaign.regions.size, i => i) }
+  name_width = shown.map(i => unicode.display_width(campaign.regions[i].name)).max()
+    else panic("a campaign has a region")
+  Almanac { campaign, shown, name_width }
+}
+
+// Passes the text to `add` a day at a time, so that a long span takes no more memory than a short
+// one.
+pub fn Almanac.write<E>(self, first: Day, last: Day, add: fn([u8]) fails E) uses nothing {
+  add("{@campaign.name}, seed {@campaign.seed}\n")
+  for day in first..=last { add(@entry(day)) }
+}
+
+fn Almanac.entry(self, day: Day) -> Text {
+  everywhere = weather.of_day(@campaign, day)
+  var text = "\n{@campaign.calendar.date_text(day)} (day {day})\n"
+  for region in @shown {
+    name = unicode.pad_end(@campaign.regions[region].name, @name_width)
+    text.add("  {name} {describe(everywhere[region])}\n")
+  }
+
+  text
+}
+
+fn describe(weather: Weather) -> Text {
+  temperature = weather.temperature.text().pad_start(6)
+  cloud = cloud_word(weather.cloud).pad_end(8) + "{weather.cloud}%".pad_start(5)
+  precipitation = precipitation_text(weather.precipitation).pad_end(18)
+  wind = wind_text(weather.wind_speed, weather.wind_from)
+  "{temperature}°C  {cloud}  {precipitation}  {wind}"
+}
+
+table cloud_word(cloud: Percent) -> Str {
+  0..=19  => "clear"
+  20..=49 => "fair"
+  50..=84 => "cloudy"
+  else    => "overcast"
+}
+
+fn precipitation_text(precipitation: Precipitation) -> Text {
+  match precipitation {
+    :dry => "dry"
+    :rain(depth) if depth < 2 => "drizzle {depth} mm"
+    :rain(depth) if depth < 15 => "rain {depth} mm"
+    :rain(depth) => "heavy rain {depth} mm"
+    :snow(depth) if depth < 2 => "light snow {depth} cm"
+    :snow(depth) if depth < 15 => "snow {depth} cm"
+    :snow(depth) => "heavy snow {depth} cm"
+  }
+}
+
+// A gale and a storm begin where they do on the Beaufort scale.
+fn wind_text(speed: Int, from: Compass) -> Text {
+  word = match speed {
+    0 | 1 => return "calm"
+    2..=28 => "breeze"
+    29..=61 => "wind"
+    62..=88 => "gale"
+    else => "storm"
+  }
+
+  "{word} {from.label} {speed} km/h"
+}

@@ -1,0 +1,56 @@
+import ./sample { sundered_coast }
+
+fn text_of(region_names: [Text], first: Day, last: Day) -> Text {
+  var text = List<u8>()
+  Almanac(sundered_coast(), region_names).write(first, last, piece => text.extend(piece))
+  text.into_text() else panic("an almanac is UTF-8")
+}
+
+// This pins the weather of a seed. A change that breaks it rewrites every campaign that's under
+// way.
+test "the chosen regions are listed for each day, in the order asked" {
+  expect text_of(["crow pass", "Gullhaven", "Crow Pass"], 48, 50) == """
+    The Sundered Coast, seed 20
+
+    3 Thaw 1492 (day 48)
+      Crow Pass   -6.6°C  cloudy    63%  dry                 breeze S 18 km/h
+      Gullhaven    8.7°C  overcast 100%  heavy rain 21.8 mm  wind SW 52 km/h
+
+    4 Thaw 1492 (day 49)
+      Crow Pass   -4.1°C  overcast 100%  snow 6.4 cm         wind S 46 km/h
+      Gullhaven    4.5°C  overcast 100%  heavy rain 25.7 mm  wind W 32 km/h
+
+    5 Thaw 1492 (day 50)
+      Crow Pass  -10.6°C  overcast 100%  heavy snow 21.7 cm  breeze SW 18 km/h
+      Gullhaven    3.0°C  overcast 100%  rain 12.6 mm        wind NW 38 km/h
+
+    """
+}
+
+test "a region that isn't in the campaign is refused" {
+  expect Almanac(sundered_coast(), ["Gullhaven", "Atlantis"]) fails UnknownRegion {
+    name: "Atlantis",
+  }
+}
+
+test "a region's weather doesn't depend on what else is shown" (
+  day: Day,
+  region: u8,
+  days_before: u8,
+) {
+  first = Day.of(day - Int(days_before % 5)) else return
+  name = sundered_coast().regions[region % 8].name
+  alone = text_of([name], day, day).lines().last() else panic("there's a row")
+  whole = text_of([], first, day).lines()
+  expect whole.last_items(8)[region % 8].words().list() == alone.words().list()
+}
+
+test "the words for precipitation and wind" {
+  expect precipitation_text(:rain(1.9)) == "drizzle 1.9 mm"
+  expect precipitation_text(:rain(15)) == "heavy rain 15.0 mm"
+  expect precipitation_text(:snow(1.9)) == "light snow 1.9 cm"
+  expect precipitation_text(:snow(2)) == "snow 2.0 cm"
+  expect wind_text(1, :north) == "calm"
+  expect wind_text(62, :northeast) == "gale NE 62 km/h"
+  expect wind_text(89, :south) == "storm S 89 km/h"
+}
