@@ -83,7 +83,7 @@ pub fn Calendar.date_text(self, day: Day) -> Text {
 
 pub type BadDay = malformed | unknown_month(Text) | not_in_month(Month) | too_far
 
-BadDay is Shown {
+pub BadDay is Shown {
   fn text(self) -> Text {
     match self {
       :malformed => "expected a day number, or a date written as DAY MONTH YEAR"
