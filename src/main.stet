@@ -2,6 +2,7 @@
 import cli
 import io
 import system
+import user
 import ./almanac { Almanac }
 import ./calendar { Calendar, Day }
 import ./campaign { Campaign }
@@ -65,7 +66,8 @@ fn run(options: Options) {
     fail Failure.bad_input("no region is named {unknown.name}. The campaign has {known}")
   }
 
-  io.with_stdout(add => book.write(first, last, add)) catch e {
+  // This prints straight to standard output unless that is a terminal.
+  user.any_pager(add => book.write(first, last, add)) catch e {
     fail Failure.output_failed("the almanac is incomplete: {e}")
   }
 }
