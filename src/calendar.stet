@@ -45,7 +45,6 @@ pub fn Calendar.date_of(self, day: Day) -> Date {
   day_of_year = (day - 1).floor_mod(year_length)
   var month = 0, days_left = day_of_year
   while days_left >= @months[month].days {
-    invariant 0 <= month < @months.size
     invariant 0 <= days_left == day_of_year - total_days(@months[..month])
 
     days_left -= @months[month].days

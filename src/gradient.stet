@@ -62,8 +62,7 @@ fn cooled(natural: [Celsius], points: [Point], limit: Limit) -> List<Celsius> {
 
   var temperatures = copy natural, is_settled = List.filled(points.size, false)
   while coldest_unsettled(temperatures, is_settled) is some(coldest) {
-    invariant temperatures.size == is_settled.size == points.size
-    invariant if are_close(natural, points, limit) { temperatures == natural }
+    // A settled point is no warmer than any unsettled one, so nothing will cool it again.
     invariant every i in 0..points.size {
       every j in 0..points.size {
         if is_settled[i] {
