@@ -17,3 +17,24 @@
 4. Snow is reported only when the temperature is below freezing.
 5. The same seed always gives the same almanac.
 6. A region's weather on a day is the same whichever other days and regions I ask to see.
+
+## Other rules
+- Where the limit applies, the warm side and the cold side give way equally. Every region in the
+  campaign takes part, so adding or moving one can change its neighbours' temperatures.
+- The limit holds of the printed tenths of a degree. So regions too close to be allowed a tenth share
+  one temperature, and so does a whole chain of them.
+- Only temperature is limited. Neighbours share their fronts, but a desert stays drier than the
+  forest beside it.
+- The whole map has its winter at the same time.
+- A day's fronts go by its day number, so changing `first_year` only relabels the years.
+- Days before day 1 are 0, -1 and so on. Day numbers run to a billion either way.
+- A date is typed as DAY MONTH YEAR, always with its year.
+- Month and region names match in any case, so two can't differ only by case. A name can't be empty,
+  begin or end with a space, or hold a control character.
+- Regions are listed in the order they're asked for, once each, or else in the campaign's order.
+- The wind's direction is the one that it blows from. Rain is in millimetres, and snow in centimetres.
+- A field that the campaign file shouldn't have is refused, and so is a number out of range.
+  Coordinates run to a million either way, with up to 3 decimal places, and the limit from 0 to 100,
+  with up to 6. Elevation runs from -10,000 to 20,000 m. A month has 1 to a million days, and the
+  first year is within a billion of 0. The fronts' width is from 0.001, and their days apart from 0.1,
+  to a billion.
