@@ -1,3 +1,7 @@
+import ./calendar { Calendar, Month }
+import ./campaign { Region }
+import ./climate { Band }
+import ./fronts { Fronts }
 import ./sample { sundered_coast }
 
 const year_length = 361
@@ -63,4 +67,54 @@ test "any campaign has sensible weather on any day" (any_campaign: Campaign, day
       expect depth > 0 and weather.cloud > 80
     }
   }
+}
+
+// A campaign with one inland plain at sea level, and a year of twelve months of 30 days.
+fn lone_plain(band: Band) -> Campaign {
+  Campaign {
+    name: "Plain",
+    seed: 1,
+    max_degrees_per_unit: 0.1,
+    calendar: Calendar { months: List.filled_by(12, i => Month { name: "M{i}", days: 30 }) },
+    regions: [Region { name: "Home", x: 0, y: 0, band }],
+  }
+}
+
+// Ten years of a lone plain's weather in one month.
+fn history_of_month(plain: Campaign, month: Int) -> List<Weather> {
+  List.filled_by(300, i => of_day(plain, i / 30 * 360 + month * 30 + i % 30 + 1)[0])
+}
+
+test "winter comes in the campaign's coldest month, and summer half a year later" {
+  coldest = each(0, 1, 6, 11)
+  plain = Campaign { ..lone_plain(:subarctic), coldest_month: "m{coldest}" }
+  means = List.filled_by(12, month => mean_degrees(history_of_month(plain, month)))
+  expect means.find_min_by(mean => mean) == coldest
+  expect means.find_max_by(mean => mean) == (coldest + 6) % 12
+}
+
+// How much the cloud over the second region differs from the first one's some days before, summed
+// over a year.
+fn cloud_mismatch(pair: Campaign, days_later: Int) -> Int {
+  gaps = List.filled_by(
+    360,
+    day => (of_day(pair, day)[0].cloud - of_day(pair, day + days_later)[1].cloud).abs(),
+  )
+  gaps.sum()
+}
+
+test "cloud drifts with the campaign's own fronts" {
+  // The second region is 100 units downwind.
+  (from, x, y) = each((Compass.east, -100, 0), (Compass.south, 0, 100))
+  (width, days_apart, days_to_arrive) = each((200.0, 6.0, 3), (400.0, 20.0, 5))
+  home = Region { name: "Home", x: 0, y: 0, band: :subarctic }
+  away = Region { ..home, name: "Away", x: gradient.Distance(x), y: gradient.Distance(y) }
+  pair = Campaign {
+    ..lone_plain(:subarctic),
+    fronts: Fronts { width, days_apart, from },
+    regions: [home, away],
+  }
+
+  mismatches = List.filled_by(21, i => cloud_mismatch(pair, i - 10))
+  expect mismatches.find_min_by(mismatch => mismatch) == 10 + days_to_arrive
 }
