@@ -14,6 +14,22 @@ pub table Band | winter: F64 | summer: F64 | swing: F64 | winter_humidity: F64
   tropical      | 24.0  | 28.0 | 2.0 | 0.34 | 0.70 | 40.0
 }
 
+// Every band has a warmer summer than winter, and winters get milder down the table, from the pole
+// to the tropics. Summers do too, except that a desert's is the hottest of all.
+claim every band: Band { band.winter < band.summer }
+
+claim every a: Band {
+  every b: Band {
+    if Int(a) < Int(b) { a.winter < b.winter }
+  }
+}
+
+claim every a: Band {
+  every b: Band {
+    if a is not :arid and (Int(a) < Int(b) or b is :arid) { a.summer < b.summer }
+  }
+}
+
 pub type Elevation = F64 where -10_000.0 <= it <= 20_000.0, "must be -10000 to 20000 metres"
 pub type Exposure = F64 where 0.0 <= it <= 1.0, "must be 0 (inland) to 1 (open sea)"
 

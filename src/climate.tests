@@ -1,4 +1,4 @@
-import ./calendar { Month }
+import ./calendar { Date, Month }
 
 const winter = 0.0
 const summer = 1.0
@@ -32,4 +32,31 @@ test "a coast is milder, damper and windier" {
 test "it's 13 degrees colder two kilometres up" {
   expect plain(:temperate).normals(summer).temperature == 21.0
   expect Terrain { ..plain(:temperate), elevation: 2000.0 }.normals(summer).temperature == 8.0
+}
+
+test "high ground is colder, wetter and windier" {
+  lowland = Terrain { ..plain(each(Band.all)), coast: each(0.0, 1.0) }
+  season = each(winter, summer)
+  low = lowland.normals(season)
+  high = Terrain { ..lowland, elevation: each(500.0, 20_000.0) }.normals(season)
+  expect high.temperature < low.temperature and high.wind > low.wind
+  expect high.humidity > low.humidity and high.downpour > low.downpour
+}
+
+test "in any calendar, the seasons repeat yearly and are coldest in the coldest month" (
+  calendar: Calendar,
+  month: u8,
+  day: Day,
+) {
+  coldest = Int(month) % calendar.months.size
+  share = summer_share(calendar, coldest, day)
+  expect 0.0 <= share <= 1.0
+  if Day.of(day + calendar.year_length()) is some(next_year) {
+    expect summer_share(calendar, coldest, next_year) == share
+  }
+
+  middle = (calendar.months[coldest].days + 1) / 2
+  midwinter = calendar.day_of(Date { year: calendar.first_year, month: coldest, day: middle })
+    else panic("a generated calendar's first year has day numbers")
+  expect summer_share(calendar, coldest, midwinter) <= share + 1e-12
 }

@@ -118,3 +118,17 @@ test "cloud drifts with the campaign's own fronts" {
   mismatches = List.filled_by(21, i => cloud_mismatch(pair, i - 10))
   expect mismatches.find_min_by(mismatch => mismatch) == 10 + days_to_arrive
 }
+
+test "every band has the winter and the summer that its name promises" {
+  (band, winter, summer) = each(
+    (Band.polar, -30, 2),
+    (Band.subarctic, -17, 15),
+    (Band.temperate, -1, 21),
+    (Band.mediterranean, 8, 27),
+    (Band.arid, 12, 34),
+    (Band.tropical, 24, 28),
+  )
+  plain = Campaign { ..lone_plain(band), seed: each(1, 2) }
+  expect (mean_degrees(history_of_month(plain, 0)) - winter).abs() <= 2
+  expect (mean_degrees(history_of_month(plain, 6)) - summer).abs() <= 2
+}
