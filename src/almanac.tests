@@ -1,9 +1,24 @@
+import codec
+import sha256
 import ./sample { sundered_coast }
 
-fn text_of(region_names: [Text], first: Day, last: Day) -> Text {
+// This campaign has every band, leaves no setting at its default, and is crowded enough for the
+// limit to apply.
+const patchwork_source: [u8] = embed "pinned/patchwork.json"
+const patchwork_almanac: [u8] = embed "pinned/patchwork.txt"
+
+fn printed(book: Almanac, first: Day, last: Day) -> Text {
   var text = List<u8>()
-  Almanac(sundered_coast(), region_names).write(first, last, piece => text.extend(piece))
+  book.write(first, last, piece => text.extend(piece))
   text.into_text() else panic("an almanac is UTF-8")
+}
+
+fn text_of(region_names: [Text], first: Day, last: Day) -> Text {
+  printed(Almanac(sundered_coast(), region_names), first, last)
+}
+
+fn digest_of(world: Campaign, first: Day, last: Day) -> Text {
+  codec.hex(sha256.sha256(printed(Almanac(world, []), first, last)))
 }
 
 // This pins the weather of a seed. A change that breaks it rewrites every campaign that's under
@@ -25,6 +40,19 @@ test "the chosen regions are listed for each day, in the order asked" {
       Gullhaven    3.0°C  overcast 100%  rain 12.6 mm        wind NW 38 km/h
 
     """
+}
+
+test "a seed gives the year that it always gave, in every band" {
+  expect printed(Almanac(campaign.parse(patchwork_source), []), -1, 9) == patchwork_almanac.utf8()
+}
+
+// A small change to the model may show on only a few days. To see which, compare what the old build
+// and the new one print for these spans.
+test "a seed gives the long almanacs that it always gave" {
+  expect digest_of(sundered_coast(), -1804, 1805)
+    == "0aeec14a772d20a7dc58eb2183ac9587bcf102de146bc3ee11800b5b4440fbfa"
+  expect digest_of(campaign.parse(patchwork_source), 999_999_001, 1_000_000_000)
+    == "ff8523fc79d2f0a05c69ee8ea1aab5e99e9ac508d5f496c50a711c75ba905d0f"
 }
 
 test "a region that isn't in the campaign is refused" {

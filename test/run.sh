@@ -3,6 +3,7 @@
 set -eu
 
 example="$(dirname "$0")/../examples/sundered-coast.json"
+pinned="$(dirname "$0")/../src/pinned"
 
 # Runs a command, saves what it prints in the files out and err, and checks its exit code.
 expect_exit() {
@@ -23,6 +24,10 @@ expect_text() {
 expect_exit 0 "$PROGRAM" "$example" --from 50 --days 1
 expect_text out '5 Thaw 1492 (day 50)'
 expect_text out 'Elder Vale    -0.3°C  overcast 100%  heavy snow 16.8 cm  breeze NW 18 km/h'
+
+# The optimized build prints the very almanac that the tests pin.
+expect_exit 0 "$PROGRAM" "$pinned/patchwork.json" --from -1 --to 9
+diff "$pinned/patchwork.txt" out
 
 expect_exit 2 "$PROGRAM" missing
 expect_text err 'no such file or folder'
