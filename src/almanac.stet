@@ -60,6 +60,8 @@ table cloud_word(cloud: Percent) -> Str {
 }
 
 fn precipitation_text(precipitation: Precipitation) -> Text {
+  claim result.contains("snow") == (precipitation is :snow(_))
+
   match precipitation {
     :dry => "dry"
     :rain(depth) if depth < 2 => "drizzle {depth} mm"

@@ -82,3 +82,42 @@ test "the words for precipitation and wind" {
   expect wind_text(62, :northeast) == "gale NE 62 km/h"
   expect wind_text(89, :south) == "storm S 89 km/h"
 }
+
+test cloud_word {
+  0   => "clear"
+  19  => "clear"
+  20  => "fair"
+  49  => "fair"
+  50  => "cloudy"
+  84  => "cloudy"
+  85  => "overcast"
+  100 => "overcast"
+}
+
+test precipitation_text {
+  :dry        => "dry"
+  :rain(0.1)  => "drizzle 0.1 mm"
+  :rain(2)    => "rain 2.0 mm"
+  :rain(14.9) => "rain 14.9 mm"
+  :snow(0.1)  => "light snow 0.1 cm"
+  :snow(14.9) => "snow 14.9 cm"
+  :snow(15)   => "heavy snow 15.0 cm"
+}
+
+test wind_text {
+  0, :north       => "calm"
+  2, :north       => "breeze N 2 km/h"
+  28, :east       => "breeze E 28 km/h"
+  29, :southeast  => "wind SE 29 km/h"
+  61, :southwest  => "wind SW 61 km/h"
+  88, :west       => "gale W 88 km/h"
+  200, :northwest => "storm NW 200 km/h"
+}
+
+test "a row shows the weather's own figures, and says snow only below freezing" (weather: Weather) {
+  row = describe(weather)
+  words = row.words().list()
+  expect words[0] == "{weather.temperature}°C" and words[2] == "{weather.cloud}%"
+  expect row.contains("snow") == (weather.precipitation is :snow(_))
+  if row.contains("snow") { expect words[0].starts_with("-") }
+}
