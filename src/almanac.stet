@@ -1,6 +1,6 @@
 // The almanac's text: a title, and then an entry for each day.
 import unicode
-import ./calendar { Day }
+import ./calendar { Calendar, Day }
 import ./campaign { Campaign }
 import ./fronts { Compass }
 import ./weather { Percent, Precipitation, Weather }
@@ -10,11 +10,15 @@ pub type Almanac {
   shown: List<Int>,  // positions in the campaign's regions
   name_width: Int,
 }
+  claim every i in @shown { 0 <= i < @campaign.regions.size }
 
 pub data UnknownRegion { name: Text }
 
 // Shows the named regions once each, in the order given, or all of them if none is named.
 pub fn Almanac.new(take campaign: Campaign, region_names: [Text]) -> Almanac {
+  // Choosing regions leaves the campaign whole, since hidden ones still affect their neighbours.
+  claim if succeeds { identical(result.campaign, old campaign) }
+
   var shown = List<Int>()
   for name in region_names {
     shown.push_unique(campaign.find_region(name) else fail UnknownRegion { name })
@@ -34,17 +38,32 @@ pub fn Almanac.write<E>(self, first: Day, last: Day, add: fn([u8]) fails E) uses
 }
 
 fn Almanac.entry(self, day: Day) -> Text {
+  // Each row has its own region's weather, from the whole campaign and this day alone. So it's the
+  // same whichever other days and regions are shown.
+  claim result
+    == heading(@campaign.calendar, day).bytes + @shown.flat_map(i => {
+      row(@campaign.regions[i].name, @name_width, weather.of_day(@campaign, day)[i]).bytes
+    })
+
   everywhere = weather.of_day(@campaign, day)
-  var text = "\n{@campaign.calendar.date_text(day)} (day {day})\n"
+  var text = heading(@campaign.calendar, day)
   for region in @shown {
-    name = unicode.pad_end(@campaign.regions[region].name, @name_width)
-    text.add("  {name} {describe(everywhere[region])}\n")
+    text.add(row(@campaign.regions[region].name, @name_width, everywhere[region]))
   }
 
   text
 }
 
+fn heading(dates: Calendar, day: Day) -> Text { "\n{dates.date_text(day)} (day {day})\n" }
+
+fn row(name: Str, name_width: Int, weather: Weather) -> Text {
+  "  {unicode.pad_end(name, name_width)} {describe(weather)}\n"
+}
+
 fn describe(weather: Weather) -> Text {
+  claim result.starts_with("{weather.temperature.text().pad_start(6)}°C")
+  claim if result.contains("snow") { weather.temperature < 0 }
+
   temperature = weather.temperature.text().pad_start(6)
   cloud = cloud_word(weather.cloud).pad_end(8) + "{weather.cloud}%".pad_start(5)
   precipitation = precipitation_text(weather.precipitation).pad_end(18)

@@ -73,6 +73,34 @@ test "a region's weather doesn't depend on what else is shown" (
   expect whole.last_items(8)[region % 8].words().list() == alone.words().list()
 }
 
+// Leaving a region out of this campaign would change its neighbours' temperatures.
+test "any choice of regions and days shows rows of the whole almanac, once each and as asked" (
+  picks: List<u8>,
+  start: u8,
+  length: u8,
+) {
+  patchwork = campaign.parse(patchwork_source)
+  asked = picks.map(pick => Int(pick % 6))
+  shown = if asked.is_empty() { List.filled_by(6, i => i) } else { Set.of(asked).keys() }
+  first = Int(start % 11) - 1
+  last = min(first + Int(length % 4), 9)
+
+  // After the title, each of the days from -1 has a blank line, a heading and six rows.
+  whole = patchwork_almanac.utf8_lossy()
+  lines = whole.lines()
+  var expected: List<Str> = [lines[0]]
+  for day in first..=last {
+    entry = lines[1 + 8 * (day + 1)..]
+    expected.extend(entry[..2])
+    for i in shown { expected.push(entry[2 + i]) }
+  }
+
+  text = printed(Almanac(patchwork, asked.map(i => patchwork.regions[i].name)), first, last)
+  expect text.lines().map(unpadded) == expected.map(unpadded)
+}
+
+fn unpadded(line: Str) -> Text { line.words().list().join(" ") }
+
 test "the words for precipitation and wind" {
   expect precipitation_text(:rain(1.9)) == "drizzle 1.9 mm"
   expect precipitation_text(:rain(15)) == "heavy rain 15.0 mm"
