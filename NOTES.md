@@ -8,6 +8,9 @@
 - **What should happen when the climates ask for more than the limit allows,** as with a polar region
   beside a tropical one? The limit wins: the campaign is accepted, and the temperatures are drawn
   together.
+- **Should a region move when its neighbour's giving way would have been enough?** Today it may. With
+  -10, 30 and 10 °C in a row, and 10 degrees allowed between neighbours, the answer is 5, 15 and 15,
+  though the last could have stayed at 10. Changing that would change the weather of existing seeds.
 
 ## Rules that must always hold
 1. On any day, two regions' temperatures differ by no more than the declared limit for each unit of

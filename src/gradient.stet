@@ -28,6 +28,59 @@ pub spec fn keeps_limit(temperatures: [Celsius], points: [Point], limit: Limit) 
   }
 }
 
+// Any other temperatures that the points could have been given, to compare an answer with.
+pub spec data Rival { tenths: List<Int> }
+
+pub spec fn Rival.keeps_limit(self, points: [Point], limit: Limit) -> Bool {
+  @tenths.size == points.size and every i in 0..points.size {
+    every j in 0..points.size {
+      is_allowed(@tenths[i] - @tenths[j], limit, points[i], points[j])
+    }
+  }
+}
+
+pub spec fn Rival.is_never_above(self, temperatures: [Celsius]) -> Bool {
+  @tenths.size == temperatures.size and every i, t in temperatures { @tenths[i] <= t.units }
+}
+
+pub spec fn Rival.is_never_below(self, temperatures: [Celsius]) -> Bool {
+  @tenths.size == temperatures.size and every i, t in temperatures { @tenths[i] >= t.units }
+}
+
+// `low` keeps the limit by cooling alone, and no other way to do that leaves any point warmer.
+pub spec fn is_least_cooling(
+  low: [Celsius],
+  natural: [Celsius],
+  points: [Point],
+  limit: Limit,
+) -> Bool {
+  keeps_limit(low, points, limit)
+    and natural.size == low.size
+    and every i, t in natural { low[i] <= t }
+    and every rival: Rival {
+      if rival.keeps_limit(points, limit) and rival.is_never_above(natural) {
+        rival.is_never_above(low)
+      }
+    }
+}
+
+// `high` keeps the limit by warming alone, and no other way to do that leaves any point colder.
+pub spec fn is_least_warming(
+  high: [Celsius],
+  natural: [Celsius],
+  points: [Point],
+  limit: Limit,
+) -> Bool {
+  keeps_limit(high, points, limit)
+    and natural.size == high.size
+    and every i, t in natural { high[i] >= t }
+    and every rival: Rival {
+      if rival.keeps_limit(points, limit) and rival.is_never_below(natural) {
+        rival.is_never_below(high)
+      }
+    }
+}
+
 // The most that the temperatures at two points may differ.
 fn allowed_gap(limit: Limit, a: Point, b: Point) -> Celsius {
   claim result >= 0
@@ -58,6 +111,7 @@ fn cooled(natural: [Celsius], points: [Point], limit: Limit) -> List<Celsius> {
   proved require natural.size == points.size
   claim result.size == points.size
   claim are_close(result, points, limit)
+  claim is_least_cooling(result, natural, points, limit)
   claim if are_close(natural, points, limit) { result == natural }
 
   var temperatures = copy natural, is_settled = List.filled(points.size, false)
@@ -72,11 +126,40 @@ fn cooled(natural: [Celsius], points: [Point], limit: Limit) -> List<Celsius> {
       }
     }
 
+    invariant every rival: Rival {
+      if rival.keeps_limit(points, limit) and rival.is_never_above(natural) {
+        rival.is_never_above(temperatures)
+      }
+    }
+
     cool_around(edit temperatures, coldest, points, limit)
     is_settled[coldest] = true
   }
 
   temperatures
+}
+
+// Keeps the limit by warming alone, which is cooling with every sign reversed.
+fn warmed(natural: [Celsius], points: [Point], limit: Limit) -> List<Celsius> {
+  proved require natural.size == points.size
+  claim is_least_warming(result, natural, points, limit)
+  claim if are_close(natural, points, limit) { result == natural }
+
+  negated = natural.map(temperature => -temperature)
+  negated_high = cooled(negated, points, limit)
+  high = negated_high.map(temperature => -temperature)
+  prove every rival: Rival {
+    if rival.keeps_limit(points, limit) and rival.is_never_below(natural) {
+      rival.is_never_below(high)
+    }
+  } by {
+    spec mirrored = Rival { tenths: rival.tenths.map(t => -t) }
+    prove mirrored.keeps_limit(points, limit)
+    prove mirrored.is_never_above(negated)
+    prove mirrored.is_never_above(negated_high)
+  }
+
+  high
 }
 
 fn coldest_unsettled(temperatures: [Celsius], is_settled: [Bool]) -> Size? {
@@ -120,11 +203,15 @@ pub fn limited(natural: [Celsius], points: [Point], limit: Limit) -> List<Celsiu
   proved require natural.size == points.size
   claim keeps_limit(result, points, limit)
   claim if keeps_limit(natural, points, limit) { result == natural }
+  claim any low: List<Celsius> {
+    any high: List<Celsius> {
+      is_least_cooling(low, natural, points, limit)
+        and is_least_warming(high, natural, points, limit)
+        and every i, t in result { t.units == (low[i].units + high[i].units).floor_div(2) }
+    }
+  }
 
   low = cooled(natural, points, limit)
-  negated_high = cooled(natural.map(temperature => -temperature), points, limit)
-  List.filled_by(
-    points.size,
-    i => Celsius.units((low[i].units - negated_high[i].units).floor_div(2)),
-  )
+  high = warmed(natural, points, limit)
+  List.filled_by(points.size, i => Celsius.units((low[i].units + high[i].units).floor_div(2)))
 }

@@ -34,3 +34,13 @@ test "the answer is within the natural range, whatever the order" (regions: List
   expect temperatures.all(t => natural.any(n => n <= t) and natural.any(n => n >= t))
   expect limited(natural.reversed(), points.reversed(), 0.07) == temperatures.reversed()
 }
+
+test "an odd tenth comes off the warm side, above or below freezing" {
+  expect limited([0, 0.1], along_a_road([0, 0]), 1) == [0, 0]
+  expect limited([-0.1, 0], along_a_road([0, 0]), 1) == [-0.1, -0.1]
+}
+
+// Once the middle region has given way, 10 would have kept the limit too. See NOTES.md.
+test "a region gives way to its neighbour's natural temperature, and not its final one" {
+  expect limited([-10, 30, 10], along_a_road([0, 100, 200]), 0.1) == [5, 15, 15]
+}
