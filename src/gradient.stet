@@ -1,5 +1,6 @@
 // The limit on how fast temperature may change across the map. It's all in exact decimals, so the
 // limit holds of the very figures that the almanac prints.
+part proofs/gradient
 
 pub type Celsius = Decimal(1)
 pub type Distance = Decimal(3)
@@ -79,6 +80,41 @@ pub spec fn is_least_warming(
         rival.is_never_below(high)
       }
     }
+}
+
+pub spec fn is_halfway(middle: [Celsius], low: [Celsius], high: [Celsius]) -> Bool {
+  middle.size == low.size == high.size
+    and every i, t in middle { t.units == (low[i].units + high[i].units).floor_div(2) }
+}
+
+// The greatest cooling equals the greatest warming, or is a tenth more.
+pub spec fn gives_way_equally(answer: [Celsius], natural: [Celsius]) -> Bool {
+  answer.size == natural.size and every i in 0..natural.size {
+    (any j in 0..natural.size {
+      answer[j].units - natural[j].units + 1 >= natural[i].units - answer[i].units
+    })
+      and (any j in 0..natural.size {
+        natural[j].units - answer[j].units >= answer[i].units - natural[i].units
+      })
+  }
+}
+
+// However else the limit is kept, some point has to move as far as any does in `answer`.
+pub spec fn moves_least(
+  answer: [Celsius],
+  natural: [Celsius],
+  points: [Point],
+  limit: Limit,
+) -> Bool {
+  answer.size == natural.size == points.size and every rival: Rival {
+    if rival.keeps_limit(points, limit) {
+      every i in 0..natural.size {
+        any j in 0..natural.size {
+          (rival.tenths[j] - natural[j].units).abs() >= (answer[i].units - natural[i].units).abs()
+        }
+      }
+    }
+  }
 }
 
 // The most that the temperatures at two points may differ.
@@ -207,11 +243,17 @@ pub fn limited(natural: [Celsius], points: [Point], limit: Limit) -> List<Celsiu
     any high: List<Celsius> {
       is_least_cooling(low, natural, points, limit)
         and is_least_warming(high, natural, points, limit)
-        and every i, t in result { t.units == (low[i].units + high[i].units).floor_div(2) }
+        and is_halfway(result, low, high)
     }
   }
 
+  claim gives_way_equally(result, natural)
+  claim moves_least(result, natural, points, limit)
+
   low = cooled(natural, points, limit)
   high = warmed(natural, points, limit)
-  List.filled_by(points.size, i => Celsius.units((low[i].units + high[i].units).floor_div(2)))
+  halfway =
+    List.filled_by(points.size, i => Celsius.units((low[i].units + high[i].units).floor_div(2)))
+  proof halfway_is_fair(halfway, low, high, natural, points, limit)
+  halfway
 }
