@@ -48,6 +48,13 @@ pub fn Campaign.find_region(self, name: Str) -> Int? {
 
 // Returns a position in the calendar's months.
 pub fn Campaign.midwinter_month(self) -> Int {
+  claim 0 <= result < @calendar.months.size
+  claim if @coldest_month is some(name) {
+    names.are_same(@calendar.months[result].name, name)
+  } else {
+    result == 0
+  }
+
   name = @coldest_month else return 0
   @calendar.find_month(name) else panic("a Campaign's coldest month is in its calendar")
 }

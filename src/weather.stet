@@ -1,7 +1,7 @@
 // A day's weather in every region, from the climates and the fronts.
 import ./calendar { Day }
-import ./campaign { Campaign }
-import ./climate { Normals }
+import ./campaign { Campaign, Region }
+import ./climate { Normals, Terrain }
 import ./fronts { Air, Compass, Sky }
 import ./gradient { Celsius }
 
@@ -35,6 +35,27 @@ pub fn of_day(campaign: Campaign, day: Day) -> List<Weather> uses nothing {
     }
   }
 
+  // The temperatures are the regions' natural ones, under the campaign's own limit and no tighter.
+  claim result.map(weather => weather.temperature) == gradient.limited(
+    campaign.regions.map(
+      region => natural_temperature(
+        normals_at(campaign, region, day),
+        air_at(campaign, region, day),
+      )
+    ),
+    campaign.regions.map(region => gradient.Point { x: region.x, y: region.y }),
+    campaign.max_degrees_per_unit,
+  )
+
+  // Other regions and the limit reach a region's weather only through its temperature.
+  claim every i, region in campaign.regions {
+    result[i] == Weather(
+      normals_at(campaign, region, day),
+      air_at(campaign, region, day),
+      result[i].temperature,
+    )
+  }
+
   sky = Sky(campaign.fronts, campaign.seed)
   summer_share = climate.summer_share(campaign.calendar, campaign.midwinter_month(), day)
   points = campaign.regions.map(region => region.point())
@@ -43,6 +64,17 @@ pub fn of_day(campaign: Campaign, day: Day) -> List<Weather> uses nothing {
   natural = List.filled_by(points.size, i => natural_temperature(normals[i], airs[i]))
   temperatures = gradient.limited(natural, points, campaign.max_degrees_per_unit)
   List.filled_by(points.size, i => Weather(normals[i], airs[i], temperatures[i]))
+}
+
+// A region's climate goes by its own terrain, and the campaign's calendar and coldest month.
+spec fn normals_at(campaign: Campaign, region: Region, day: Day) -> Normals {
+  terrain = Terrain { band: region.band, elevation: region.elevation, coast: region.coast }
+  terrain.normals(climate.summer_share(campaign.calendar, campaign.midwinter_month(), day))
+}
+
+// Its air goes by its own place, and the campaign's fronts and seed.
+spec fn air_at(campaign: Campaign, region: Region, day: Day) -> Air {
+  Sky(campaign.fronts, campaign.seed).air_at(gradient.Point { x: region.x, y: region.y }, day)
 }
 
 // The temperature that a region would have if it had no neighbours.

@@ -1,5 +1,4 @@
 import ./calendar { Calendar, Month }
-import ./campaign { Region }
 import ./climate { Band }
 import ./fronts { Fronts }
 import ./sample { sundered_coast }
