@@ -39,6 +39,7 @@ pub fn Calendar.year_length(self) -> Int {
 pub fn Calendar.date_of(self, day: Day) -> Date {
   claim @has_date(result)
   claim @days_through(result) == day
+  claim terminates
 
   year_length = @year_length()
   year = @first_year + (day - 1).floor_div(year_length)
@@ -76,6 +77,12 @@ pub fn Calendar.find_month(self, name: Str) -> Int? {
 
 // Writes a day as a date, such as "12 Deepwinter 1492".
 pub fn Calendar.date_text(self, day: Day) -> Text {
+  claim any date: Date {
+    @has_date(date)
+      and @days_through(date) == day
+      and result == "{date.day} {@months[date.month].name} {date.year}"
+  }
+
   date = @date_of(day)
   "{date.day} {@months[date.month].name} {date.year}"
 }

@@ -66,3 +66,20 @@ test "a day that can't be read says why" {
 test "a written date reads back as the same day" (calendar: Calendar, day: Day) {
   expect calendar.parse_day(calendar.date_text(day)) == day
 }
+
+test "the first and last day numbers have dates, in the shortest year and the longest month" {
+  calendar = Calendar {
+    months: [Month { name: "Only", days: each(1, 1_000_000) }],
+    first_year: each(-1_000_000_000, 1_000_000_000),
+  }
+
+  day = each(-1_000_000_000, 1_000_000_000)
+  expect calendar.parse_day(calendar.date_text(day)) == day
+}
+
+test "a date reads back when its month's name looks like numbers" {
+  name = each("5", "-1", "1 2 3", "3 Frost 7", "High  Feast")
+  calendar = Calendar { months: [Month { name: "Frost", days: 9 }, Month { name, days: 9 }] }
+  day = each(-20..=20)
+  expect calendar.parse_day(calendar.date_text(day)) == day
+}

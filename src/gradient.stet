@@ -152,6 +152,8 @@ fn cooled(natural: [Celsius], points: [Point], limit: Limit) -> List<Celsius> {
 
   var temperatures = copy natural, is_settled = List.filled(points.size, false)
   while coldest_unsettled(temperatures, is_settled) is some(coldest) {
+    decreases is_settled.count(is_done => not is_done)
+
     // A settled point is no warmer than any unsettled one, so nothing will cool it again.
     invariant every i in 0..points.size {
       every j in 0..points.size {
@@ -249,6 +251,7 @@ pub fn limited(natural: [Celsius], points: [Point], limit: Limit) -> List<Celsiu
 
   claim gives_way_equally(result, natural)
   claim moves_least(result, natural, points, limit)
+  claim terminates
 
   low = cooled(natural, points, limit)
   high = warmed(natural, points, limit)
