@@ -70,3 +70,41 @@ test "a damaged file is read or refused, without a crash" (position: u16, new_by
   damaged = parse(source) catch _ { return }
   expect damaged.midwinter_month() < damaged.calendar.months.size
 }
+
+// Returns the smallest campaign with one more field, or another value for one that it has.
+fn with_field(field: Str, value: Str) -> Text {
+  (part, replacement) = match field {
+    "x" => (`"x": 0`, "\"x\": {value}")
+    "y" => (`"y": 1.5`, "\"y\": {value}")
+    "days" => (`"days": 5`, "\"days\": {value}")
+    "max_degrees_per_unit" => ("0.1", Text(value))
+    "first_year" => (`"months"`, "\"first_year\": {value}, \"months\"")
+    "width" | "days_apart" => (`"seed"`, "\"fronts\": \{\"{field}\": {value}}, \"seed\"")
+    else => (`"band"`, "\"{field}\": {value}, \"band\"")
+  }
+
+  smallest.replace(part, replacement)
+}
+
+test "each range includes its ends, and nothing past them" {
+  (field, too_low, lowest, highest, too_high) = each(
+    ("x", "-1000000.001", "-1000000", "1000000", "1000000.001"),
+    ("y", "-1000000.001", "-1000000", "1000000", "1000000.001"),
+    ("elevation", "-10000.1", "-10000", "20000", "20000.1"),
+    ("coast", "-0.001", "0", "1", "1.001"),
+    ("max_degrees_per_unit", "-0.000001", "0", "100", "100.000001"),
+    ("days", "0", "1", "1000000", "1000001"),
+    ("first_year", "-1000000001", "-1000000000", "1000000000", "1000000001"),
+    ("width", "0.0009", "0.001", "1000000000", "1000000001"),
+    ("days_apart", "0.09", "0.1", "1000000000", "1000000001"),
+  )
+  expect parse(with_field(field, each(lowest, highest))) succeeds
+  expect refusal(smallest, with_field(field, each(too_low, too_high)))
+    .contains("{field}\": must be")
+}
+
+test "a limit is read exactly, or else refused" {
+  expect parse(with_field("max_degrees_per_unit", "0.000001")).max_degrees_per_unit.units == 1
+  expect refusal("0.1", "0.0000001")
+    == `"max_degrees_per_unit": must have at most 6 digits after the point`
+}

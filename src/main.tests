@@ -1,5 +1,5 @@
 // These tests run the real main on a simulated machine.
-import server/scenarios { CommandResult, run_command, start_command }
+import server/scenarios { CommandResult, run_command, start_command, write_file }
 import ./sample
 
 fn with_tool(scene: fn()) {
@@ -51,6 +51,34 @@ test "a seed always gives the same almanac, and another seed doesn't" with scena
     expect run_command("c.json") == first
     expect run_command("c.json --seed 20") == first
     expect run_command("c.json --seed 21").stdout.lines()[1..] != first.stdout.lines()[1..]
+  })
+}
+
+test "--seed gives the almanac that the same seed in the file does" with scenarios {
+  with_tool(() => {
+    seed = each("0", "21", "18446744073709551615")
+    write_file("other.json", sample.source.replace(`"seed": 20`, "\"seed\": {seed}"))
+    from_file = run_command("other.json")
+    expect from_file.stdout.starts_with("The Sundered Coast, seed {seed}\n")
+    expect run_command("c.json --seed {seed}") == from_file
+  })
+}
+
+test "a span may reach the first and last day numbers, but not pass them" with scenarios {
+  with_tool(() => {
+    expect headings("--from -1000000000 -n 2").size == 2
+    expect headings("--from 999999994").size == 7
+    range = "day numbers run from -1,000,000,000 to 1,000,000,000"
+    expect run_command("c.json --from 999999995") == refused("the span is too long: {range}")
+    expect run_command("c.json --from -1000000001") == refused("--from: {range}")
+    expect run_command("c.json --to 1000000001") == refused("--to: {range}")
+  })
+}
+
+test "a date without its year is refused" with scenarios {
+  with_tool(() => {
+    expect run_command("c.json --from '3 Thaw'")
+      == refused("--from: expected a day number, or a date written as DAY MONTH YEAR")
   })
 }
 

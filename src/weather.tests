@@ -131,3 +131,25 @@ test "every band has the winter and the summer that its name promises" {
   expect (mean_degrees(history_of_month(plain, 0)) - winter).abs() <= 2
   expect (mean_degrees(history_of_month(plain, 6)) - summer).abs() <= 2
 }
+
+test "the first year only relabels the years" (first_year: calendar.FirstYear, day: Day) {
+  coast = sundered_coast()
+  relabeled = Campaign { ..coast, calendar: Calendar { ..coast.calendar, first_year } }
+  expect of_day(relabeled, day) == of_day(coast, day)
+}
+
+test "there's weather at the far end of every range" {
+  end = each(-1, 1)
+  corner = gradient.Distance(end * 1_000_000)
+  peak = Region { name: "Peak", x: corner, y: corner, elevation: 20_000.0, band: each(Band.all) }
+  pit = Region { ..peak, name: "Pit", x: -corner, y: -corner, elevation: -10_000.0, coast: 1.0 }
+  extreme = Campaign {
+    ..lone_plain(:polar),
+    max_degrees_per_unit: each(0, 100),
+    fronts: Fronts { width: 0.001, days_apart: 0.1, from: :northwest },
+    regions: [peak, pit],
+  }
+
+  weathers = of_day(extreme, end * calendar.max_day)
+  expect -200 < weathers[0].temperature <= weathers[1].temperature < 130
+}

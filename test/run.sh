@@ -32,5 +32,11 @@ diff "$pinned/patchwork.txt" out
 expect_exit 2 "$PROGRAM" missing
 expect_text err 'no such file or folder'
 
+# An almanac that couldn't be written isn't reported as a success.
+if [ -w /dev/full ]; then
+  expect_exit 3 sh -c '"$@" > /dev/full' sh "$PROGRAM" "$example"
+  expect_text err 'the almanac is incomplete'
+fi
+
 expect_exit 0 "$PROGRAM" --help
 expect_text out usage
