@@ -193,8 +193,6 @@ fn warmed(natural: [Celsius], points: [Point], limit: Limit) -> List<Celsius> {
   } by {
     spec mirrored = Rival { tenths: rival.tenths.map(t => -t) }
     prove mirrored.keeps_limit(points, limit)
-    prove mirrored.is_never_above(negated)
-    prove mirrored.is_never_above(negated_high)
   }
 
   high

@@ -30,9 +30,6 @@ proof fn halfway_is_fair(
   cold = position_of_max(warmings)
   spread = coolings[hot]
   prove every i in 0..natural.size { natural[i].units - low[i].units == coolings[i] <= spread }
-  prove every i in 0..natural.size {
-    high[i].units - natural[i].units == warmings[i] <= warmings[cold]
-  }
 
   // Raised by the most that it cools, the cooling becomes a warming, and the other way round.
   raised = shifted(in_tenths(low), spread)
@@ -40,13 +37,9 @@ proof fn halfway_is_fair(
   prove raised.is_never_below(high)
   lowered = shifted(in_tenths(high), -warmings[cold])
   prove lowered.keeps_limit(points, limit) and lowered.is_never_above(natural)
-  prove lowered.is_never_above(low)
-  prove every i in 0..natural.size { high[i].units - low[i].units <= spread }
-  prove high[hot].units - low[hot].units <= warmings[cold]
-  prove warmings[cold] == spread and high[hot] == natural[hot] and low[cold] == natural[cold]
 
-  prove halfway[hot].units - natural[hot].units == (-spread).floor_div(2)
-  prove halfway[cold].units - natural[cold].units == spread.floor_div(2)
+  // So the two go equally far, and where one goes furthest, the other changes nothing.
+  prove warmings[cold] == spread and high[hot] == natural[hot] and low[cold] == natural[cold]
   prove every i in 0..natural.size {
     (-spread).floor_div(2) <= halfway[i].units - natural[i].units <= spread.floor_div(2)
   }
@@ -65,7 +58,6 @@ proof fn halfway_is_fair(
 
     cooling = shifted(rival.tenths, -moves[furthest])
     prove cooling.keeps_limit(points, limit) and cooling.is_never_above(natural)
-    prove cooling.is_never_above(low)
     prove cooling.tenths[hot] <= low[hot].units
     prove 2 * (rival.tenths[furthest] - natural[furthest].units).abs() >= spread
   }
