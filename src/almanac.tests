@@ -101,6 +101,11 @@ test "any choice of regions and days shows rows of the whole almanac, once each 
 
 fn unpadded(line: Str) -> Text { line.words().list().join(" ") }
 
+test "names are padded by their width on the screen" {
+  text = printed(Almanac(campaign.parse(patchwork_source), ["高山", "TAÏGA"]), 1, 1)
+  expect text.contains("\n  高山     2.1°C") and text.contains("\n  Taïga    8.0°C")
+}
+
 test "the words for precipitation and wind" {
   expect precipitation_text(:rain(1.9)) == "drizzle 1.9 mm"
   expect precipitation_text(:rain(15)) == "heavy rain 15.0 mm"
