@@ -22,8 +22,9 @@
 6. A region's weather on a day is the same whichever other days and regions I ask to see.
 
 ## Other rules
-- Where the limit applies, the warm side and the cold side give way equally. Every region in the
-  campaign takes part, so adding or moving one can change its neighbours' temperatures.
+- Where the limit applies, the warm side and the cold side give way equally, and an odd tenth comes
+  off the warm side. Every region in the campaign takes part, so adding or moving one can change its
+  neighbours' temperatures.
 - The limit holds of the printed tenths of a degree. So regions too close to be allowed a tenth share
   one temperature, and so does a whole chain of them.
 - Only temperature is limited. Neighbours share their fronts, but a desert stays drier than the
@@ -35,6 +36,9 @@
 - Month and region names match in any case, so two can't differ only by case. A name can't be empty,
   begin or end with a space, or hold a control character.
 - Regions are listed in the order they're asked for, once each, or else in the campaign's order.
+- The sky is clear below 20% cloud, fair below 50%, cloudy below 85%, and then overcast. Rain and snow
+  are light below 2 mm or cm, and heavy from 15. The air is calm below 2 km/h, and a breeze becomes a
+  wind at 29, a gale at 62 and a storm at 89.
 - The wind's direction is the one that it blows from. Rain is in millimetres, and snow in centimetres.
 - A field that the campaign file shouldn't have is refused, and so is a number out of range.
   Coordinates run to a million either way, with up to 3 decimal places, and the limit from 0 to 100,

@@ -55,15 +55,38 @@ unit, and the defaults suit miles or kilometres.
 
 ## What's proved, and what's tested
 Proved, for every campaign and day:
-- No two regions' temperatures differ by more than the limit times the distance between them. If the
-  climates and the fronts already keep that limit, the step that enforces it changes nothing.
-- A day number converts to a date and back to the same number, and that date is a real month and day
-  of the calendar.
-- It only snows below 0 °C, and only rains at 0 °C or above.
+- **The limit.** No two regions' temperatures differ by more than the limit times the distance
+  between them.
+- **How it's kept.** Temperatures that already keep the limit are left alone. Otherwise each ends up
+  halfway, rounded down to a tenth, between the least cooling and the least warming that would keep
+  it. The greatest cooling equals the greatest warming, or is a tenth more, and no other way to keep
+  the limit has a smaller greatest change. That's about the region that moves most: another may move
+  further than it strictly had to (see NOTES.md).
+- **Dates.** A day number converts to a date and back to the same number. The date that's printed
+  for it is that date, and is a real month and day of the calendar.
+- **Snow.** It only snows below 0 °C, and only rains at 0 °C or above. The text of a region's weather
+  begins with its temperature, and says "snow" only if that's below 0 °C.
+- **What the weather goes by.** A region's weather is worked out from its own place and terrain, and
+  the campaign's seed, fronts, calendar and coldest month. Other regions and the limit affect only its
+  temperature, and so whether what falls is rain or snow.
+- **What's shown.** A day's entry has a row for each chosen region, with that region's weather from
+  the whole campaign. So it doesn't depend on which other days and regions are shown.
+- **The bands.** In the table of climates, every band's summer is warmer than its winter. Both get
+  warmer from polar to tropical, in the order listed above, except that an arid summer is the hottest.
 
-Those proofs are about the values. Reading the campaign, writing the values as text and reading a
-typed date are only tested, which includes checking the rules again on the printed almanac.
+The compiler also checks that the weather can't depend on a clock, a file or fresh random numbers.
 
-The compiler checks that the weather can't depend on a clock, a file or fresh random numbers. That
-the same seed gives the same almanac, whichever days and regions are shown, is tested. So are the
-seasons, the drift of the fronts and the pager. The campaign's ranges are checked as it's read.
+The proofs stop at the formulas for seasons, terrain, fronts, cloud, precipitation and wind. They show
+what those are given, and not that their answers are sensible. They also don't rule out a crash.
+
+Only tested:
+- Those formulas: each band's winter and summer, the coldest month, the drift of the fronts, and that
+  there's weather at the far ends of the ranges.
+- That a seed gives the almanac that it always gave. Tests pin the whole text of two campaigns, each
+  with every band, for 3,610 and 1,000 days.
+- Reading the campaign, the options and a typed date, matching names, and choosing the days and
+  regions to show.
+- The other words and figures in a row, and the pager. A script checks the limit, the dates and the
+  snow again on what the built program prints.
+
+Checked at run time: the campaign's ranges and names, as it's read.
