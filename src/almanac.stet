@@ -42,13 +42,14 @@ fn Almanac.entry(self, day: Day) -> Text {
   // same whichever other days and regions are shown.
   claim result
     == heading(@campaign.calendar, day).bytes + @shown.flat_map(i => {
-      row(@campaign.regions[i].name, @name_width, weather.of_day(@campaign, day)[i]).bytes
+      row(@campaign.regions[i].name, @name_width, weather.of_day(@campaign, day)[i])
     })
 
   everywhere = weather.of_day(@campaign, day)
   var text = heading(@campaign.calendar, day)
   for region in @shown {
-    text.add(row(@campaign.regions[region].name, @name_width, everywhere[region]))
+    name = unicode.pad_end(@campaign.regions[region].name, @name_width)
+    text.add("  {name} {describe(everywhere[region])}\n")
   }
 
   text
@@ -56,8 +57,8 @@ fn Almanac.entry(self, day: Day) -> Text {
 
 fn heading(dates: Calendar, day: Day) -> Text { "\n{dates.date_text(day)} (day {day})\n" }
 
-fn row(name: Str, name_width: Int, weather: Weather) -> Text {
-  "  {unicode.pad_end(name, name_width)} {describe(weather)}\n"
+spec fn row(name: Str, name_width: Int, weather: Weather) -> [u8] {
+  "  {unicode.pad_end(name, name_width)} {describe(weather)}\n".bytes
 }
 
 fn describe(weather: Weather) -> Text {
