@@ -106,6 +106,13 @@ test "names are padded by their width on the screen" {
   expect text.contains("\n  高山     2.1°C") and text.contains("\n  Taïga    8.0°C")
 }
 
+test "the wind stays in its column beside 100 mm of rain" {
+  expect text_of(["Glass Waste", "Fever Isles"], 4181, 4181).lines().last_items(2) == [
+    "  Glass Waste   33.3°C  clear      0%  dry                 breeze W 7 km/h",
+    "  Fever Isles   26.6°C  overcast 100%  heavy rain 109.7 mm breeze N 16 km/h",
+  ]
+}
+
 test "the words for precipitation and wind" {
   expect precipitation_text(:rain(1.9)) == "drizzle 1.9 mm"
   expect precipitation_text(:rain(15)) == "heavy rain 15.0 mm"
