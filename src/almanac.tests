@@ -1,5 +1,7 @@
 import codec
 import sha256
+import ./campaign { Region }
+import ./climate { Band }
 import ./sample { sundered_coast }
 
 // This campaign has every band, leaves no setting at its default, and is crowded enough for the
@@ -111,6 +113,30 @@ test "the wind stays in its column beside 100 mm of rain" {
     "  Glass Waste   33.3°C  clear      0%  dry                 breeze W 7 km/h",
     "  Fever Isles   26.6°C  overcast 100%  heavy rain 109.7 mm breeze N 16 km/h",
   ]
+}
+
+// The screen columns of a row's degree sign, its percent sign and its wind.
+fn columns_of(row: Str) -> List<Int> {
+  wind = row.words().first_where(word => ["calm", "breeze", "wind", "gale", "storm"].has(word))
+    else panic("a row has a wind")
+  ["°", "%", " {wind}"].map(mark => unicode.display_width(row.cut_text(mark).0))
+}
+
+// The ends of the terrain's ranges give the widest figures.
+test "the columns line up in any climate, all year round" (seed: u64) {
+  region = Region {
+    name: "Here",
+    x: 0,
+    y: 0,
+    elevation: each(-10_000.0, 0.0, 20_000.0),
+    coast: each(0.0, 1.0),
+    band: each(Band.all),
+  }
+
+  book = Almanac(Campaign { ..sundered_coast(), seed, regions: [region] }, [])
+  for line in printed(book, 1, 361).lines() {
+    if line.starts_with("  Here") { expect columns_of(line) == [13, 29, 51] }
+  }
 }
 
 test "the words for precipitation and wind" {
