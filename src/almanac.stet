@@ -67,9 +67,9 @@ fn describe(weather: Weather) -> Text {
 
   temperature = weather.temperature.text().pad_start(6)
   cloud = cloud_word(weather.cloud).pad_end(8) + "{weather.cloud}%".pad_start(5)
-  precipitation = precipitation_text(weather.precipitation).pad_end(18)
+  precipitation = precipitation_text(weather.precipitation).pad_end(19)
   wind = wind_text(weather.wind_speed, weather.wind_from)
-  "{temperature}°C  {cloud}  {precipitation}  {wind}"
+  "{temperature}°C  {cloud}  {precipitation} {wind}"
 }
 
 table cloud_word(cloud: Percent) -> Str {
