@@ -38,10 +38,10 @@ pub fn Almanac.write<E>(self, first: Day, last: Day, add: fn([u8]) fails E) uses
 }
 
 fn Almanac.entry(self, day: Day) -> Text {
-  // Each row has its own region's weather, from the whole campaign and this day alone. So it's the
-  // same whichever other days and regions are shown.
+  // The heading has this day's date. Each row has its own region's weather, from the whole campaign
+  // and this day alone. So it's the same whichever other days and regions are shown.
   claim result
-    == heading(@campaign.calendar, day).bytes + @shown.flat_map(i => {
+    == "\n{@campaign.calendar.date_text(day)} (day {day})\n".bytes + @shown.flat_map(i => {
       row(@campaign.regions[i].name, @name_width, weather.of_day(@campaign, day)[i])
     })
 
