@@ -31,7 +31,8 @@ The Sundered Coast, seed 20
 | `--seed N` | Try another seed in place of the campaign's. |
 
 On a terminal, the almanac opens in `$PAGER`, or else `less`. Set `PAGER=` to do without. The exit
-code is 2 for a mistake in the command or the campaign, and 3 if the output or the pager failed.
+code is 2 for a mistake in the command or the campaign, and 3 if the output or the pager failed. A
+pipe that closes early, as with `| head`, ends it quietly with 141.
 
 ## Describing a campaign
 Copy [examples/sundered-coast.json](examples/sundered-coast.json). Distances are in your map's own
@@ -53,15 +54,19 @@ unit, and the defaults suit miles or kilometres.
 | `elevation` | In metres. High ground is colder, wetter and windier | 0 |
 | `coast` | From 0 (inland) to 1 (open sea). A coast is milder, damper and windier | 0 |
 
+The limit overrules the bands and the elevations, and is rounded down to a tenth of a degree for each
+pair of regions. So on a closely spaced map, such as one of hexes, choose a limit that allows several
+tenths between neighbours. If it allows less than one, they all have the same temperature.
+
 ## What's proved, and what's tested
 Proved, for every campaign and day:
 - **The limit.** No two regions' temperatures differ by more than the limit times the distance
   between them.
-- **How it's kept.** Temperatures that already keep the limit are left alone. Otherwise each ends up
-  halfway, rounded down to a tenth, between the least cooling and the least warming that would keep
-  it. The greatest cooling equals the greatest warming, or is a tenth more, and no other way to keep
-  the limit has a smaller greatest change. That's about the region that moves most: another may move
-  further than it strictly had to (see NOTES.md).
+- **How it's kept.** If the whole map already keeps the limit, no temperature changes. Otherwise each
+  ends up halfway, rounded down to a tenth, between the least cooling and the least warming that would
+  keep it. The greatest cooling equals the greatest warming, or is a tenth more, and no other way to
+  keep the limit has a smaller greatest change. That's about the region that moves most: another may
+  move several degrees further than it had to (see NOTES.md).
 - **Dates.** A day number converts to a date and back to the same number. The date that's printed
   for it is that date, and is a real month and day of the calendar.
 - **Snow.** It only snows below 0 °C, and only rains at 0 °C or above. The text of a region's weather
@@ -86,7 +91,7 @@ Only tested:
   with every band, for 3,610 and 1,000 days.
 - Reading the campaign, the options and a typed date, matching names, and choosing the days and
   regions to show.
-- The other words and figures in a row, and the pager. A script checks the limit, the dates and the
-  snow again on what the built program prints.
+- The other words and figures in a row, that the columns line up, and the pager. A script checks the
+  limit, the dates and the snow again on what the built program prints.
 
 Checked at run time: the campaign's ranges and names, as it's read.
