@@ -27,5 +27,16 @@
     { "name": "Port Amber", "x": 90, "y": -480, "elevation": 20, "coast": 0.9, "band": "mediterranean" },
     { "name": "Glass Waste", "x": 620, "y": -700, "elevation": 400, "coast": 0, "band": "arid" },
     { "name": "Fever Isles", "x": -200, "y": -1400, "elevation": 10, "coast": 1, "band": "tropical" }
+  ],
+  "journeys": [
+    {
+      "name": "Company",
+      "start": "3 Thaw 1492",
+      "stops": [
+        { "region": "Gullhaven", "pace": 48 },
+        { "region": "Elder Vale", "rest": 1, "pace": 30 },
+        { "region": "Crow Pass" }
+      ]
+    }
   ]
 }

@@ -4,6 +4,7 @@ import ./calendar { Calendar }
 import ./climate { Band, Elevation, Exposure, Terrain }
 import ./fronts { Fronts }
 import ./gradient { Coordinate, Limit, Point }
+import ./journey { Journeys }
 import ./names { Name }
 
 pub data Region {
@@ -27,6 +28,7 @@ pub data Campaign {
   calendar: Calendar,
   coldest_month: Name? = none,
   regions: Regions,
+  journeys: Journeys = [],
 }
   where coldest_month is not some(month) or calendar.find_month(month) is not none,
     "coldest_month has to be one of the calendar's months"
@@ -34,7 +36,13 @@ pub data Campaign {
 Campaign is Json
 
 // A misspelled field is refused, since its default would otherwise change the weather unnoticed.
-pub fn parse(source: [u8]) -> Campaign { json.decode_strict<Campaign>(source) }
+pub fn parse(source: [u8]) -> Campaign {
+  campaign = json.decode_strict<Campaign>(source)
+
+  // This isn't a `where`, since its message has to name the journey and the region at fault.
+  for journey in campaign.journeys { _ = journey.route(campaign) }
+  campaign
+}
 
 pub fn Region.point(self) -> Point { Point { x: @x, y: @y } }
 

@@ -4,6 +4,7 @@ part proofs/gradient
 
 pub type Celsius = Decimal(1)
 pub type Distance = Decimal(3)
+pub type Length = Decimal(1)  // a distance along a journey
 pub type Rate = Decimal(6)
 
 // These ranges are the widest round ones in which `allowed_gap` can't overflow.
@@ -11,6 +12,12 @@ pub type Coordinate = Distance where -1_000_000 <= it <= 1_000_000
 pub type Limit = Rate where 0 <= it <= 100  // degrees for each unit of distance
 
 pub data Point { x: Coordinate, y: Coordinate }
+
+// This is in millionths of a square unit.
+pub spec fn squared_distance(a: Point, b: Point) -> Int {
+  (a.x.units - b.x.units) * (a.x.units - b.x.units)
+    + (a.y.units - b.y.units) * (a.y.units - b.y.units)
+}
 
 // The rule is |gap| <= limit * distance. Here both sides are squared, to avoid a square root, and
 // are in billionths of a degree.
@@ -128,6 +135,25 @@ fn allowed_gap(limit: Limit, a: Point, b: Point) -> Celsius {
   dy = a.y.units - b.y.units
   squared_billionths = i128(limit.units * limit.units) * (dx * dx + dy * dy)
   Celsius.units(Int(squared_billionths / 10_000_000_000_000_000).isqrt())
+}
+
+// The straight distance between two points, rounded up to a tenth.
+pub fn length_between(a: Point, b: Point) -> Length {
+  claim result >= 0 and (result == 0) == (a == b)
+  claim squared_distance(a, b) <= 10_000 * result.units * result.units
+  claim result == 0 or 10_000 * (result.units - 1) * (result.units - 1) < squared_distance(a, b)
+
+  dx = a.x.units - b.x.units
+  dy = a.y.units - b.y.units
+  Length.units(root_rounded_up((dx * dx + dy * dy).ceil_div(10_000)))
+}
+
+fn root_rounded_up(square: Int) -> Int {
+  require square >= 0
+  claim result >= 0 and square <= result * result
+  claim result == 0 or (result - 1) * (result - 1) < square
+
+  if square == 0 { 0 } else { (square - 1).isqrt() + 1 }
 }
 
 spec fn are_close(temperatures: [Celsius], points: [Point], limit: Limit) -> Bool {

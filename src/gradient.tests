@@ -44,3 +44,13 @@ test "an odd tenth comes off the warm side, above or below freezing" {
 test "a region gives way to its neighbour's natural temperature, and not its final one" {
   expect limited([-10, 30, 10], along_a_road([0, 100, 200]), 0.1) == [5, 15, 15]
 }
+
+test "a length is rounded up to a tenth" {
+  origin = Point { x: 0, y: 0 }
+  expect length_between(origin, origin) == 0
+  expect length_between(origin, Point { x: 0.001, y: 0 }) == 0.1
+  expect length_between(origin, Point { x: 30, y: -40 }) == 50
+  expect length_between(origin, Point { x: 50, y: 0.001 }) == 50.1
+  corner = Point { x: 1_000_000, y: 1_000_000 }
+  expect length_between(corner, Point { x: -1_000_000, y: -1_000_000 }) == 2_828_427.2
+}
