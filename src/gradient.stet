@@ -28,6 +28,25 @@ pub spec fn is_allowed(gap_in_tenths: Int, limit: Limit, a: Point, b: Point) -> 
   gap * gap <= limit.units * limit.units * (dx * dx + dy * dy)
 }
 
+// The same, with the allowance rounded up to a tenth: a gap that's a tenth smaller is below it.
+pub spec fn is_allowed_rounded_up(gap_in_tenths: Int, limit: Limit, a: Point, b: Point) -> Bool {
+  smaller = (gap_in_tenths.abs() - 1) * 100_000_000
+  gap_in_tenths == 0 or smaller * smaller < limit.units * limit.units * squared_distance(a, b)
+}
+
+// Whether a temperature at `point` is close enough to the one at each of `points`.
+pub spec fn fits_among(
+  tenths: Int,
+  point: Point,
+  temperatures: [Celsius],
+  points: [Point],
+  limit: Limit,
+) -> Bool {
+  temperatures.size == points.size and every i in 0..points.size {
+    is_allowed_rounded_up(tenths - temperatures[i].units, limit, point, points[i])
+  }
+}
+
 pub spec fn keeps_limit(temperatures: [Celsius], points: [Point], limit: Limit) -> Bool {
   temperatures.size == points.size and every i in 0..points.size {
     every j in 0..points.size {
@@ -135,6 +154,19 @@ fn allowed_gap(limit: Limit, a: Point, b: Point) -> Celsius {
   dy = a.y.units - b.y.units
   squared_billionths = i128(limit.units * limit.units) * (dx * dx + dy * dy)
   Celsius.units(Int(squared_billionths / 10_000_000_000_000_000).isqrt())
+}
+
+fn allowed_gap_rounded_up(limit: Limit, a: Point, b: Point) -> Celsius {
+  claim result >= 0
+  claim every gap: Int {
+    is_allowed_rounded_up(gap, limit, a, b) == (-result.units <= gap <= result.units)
+  }
+
+  dx = a.x.units - b.x.units
+  dy = a.y.units - b.y.units
+  squared_billionths = i128(limit.units * limit.units) * (dx * dx + dy * dy)
+  squared_tenths = (squared_billionths + 9_999_999_999_999_999) / 10_000_000_000_000_000
+  Celsius.units(root_rounded_up(Int(squared_tenths)))
 }
 
 // The straight distance between two points, rounded up to a tenth.
@@ -283,4 +315,31 @@ pub fn limited(natural: [Celsius], points: [Point], limit: Limit) -> List<Celsiu
     List.filled_by(points.size, i => Celsius.units((low[i].units + high[i].units).floor_div(2)))
   proof halfway_is_fair(halfway, low, high, natural, points, limit)
   halfway
+}
+
+// Moves the temperature at one more point as little as will fit it among the others, which stay as
+// they are. Its allowances are rounded up, since otherwise there may be no figure that fits.
+pub fn fitted(
+  natural: Celsius,
+  point: Point,
+  temperatures: [Celsius],
+  points: [Point],
+  limit: Limit,
+) -> Celsius {
+  proved require keeps_limit(temperatures, points, limit)
+  claim fits_among(result.units, point, temperatures, points, limit)
+  claim every rival: Int {
+    if fits_among(rival, point, temperatures, points, limit) {
+      (result.units - natural.units).abs() <= (rival - natural.units).abs()
+    }
+  }
+
+  // Any two of these ranges overlap, so moving into one never leaves an earlier one.
+  var temperature = natural
+  for i, other in temperatures {
+    gap = allowed_gap_rounded_up(limit, point, points[i])
+    temperature = temperature.clamp(other - gap, other + gap)
+  }
+
+  temperature
 }

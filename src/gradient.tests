@@ -54,3 +54,32 @@ test "a length is rounded up to a tenth" {
   corner = Point { x: 1_000_000, y: 1_000_000 }
   expect length_between(corner, Point { x: -1_000_000, y: -1_000_000 }) == 2_828_427.2
 }
+
+test "one more point moves only as far as it has to" {
+  road = along_a_road([0, 100])
+  point = Point { x: 30, y: 0 }
+  expect fitted(1.7, point, [0, 5], road, 0.1) == 1.7
+  expect fitted(20, point, [0, 5], road, 0.1) == 3
+  expect fitted(-20, point, [0, 5], road, 0.1) == -2
+}
+
+// Rounded down, the allowances would ask for at most 2.5 and at least 2.6.
+test "one more point's allowances are rounded up" {
+  road = along_a_road([0, 100])
+  point = Point { x: 25.5, y: 0 }
+  expect fitted(20, point, [0, 10], road, 0.1) == 2.6
+  expect fitted(-20, point, [0, 10], road, 0.1) == 2.5
+  expect fitted(20, Point { x: 0.001, y: 0 }, [0, 0], road, 0.000001) == 0.1
+}
+
+test "one more point takes the temperature of one in its place, or under a limit of zero" {
+  road = along_a_road([0, 100])
+  expect fitted(each(-20, 20), road[1], [0, 5], road, 0.1) == 5
+  expect fitted(each(-20, 20), Point { x: 9, y: 9 }, [4, 4], road, 0) == 4
+}
+
+test "one more point's allowance doesn't overflow across the largest map" {
+  corner = Point { x: 1_000_000, y: 1_000_000 }
+  expect allowed_gap_rounded_up(100, corner, Point { x: -1_000_000, y: -1_000_000 })
+    == 282_842_712.5
+}
