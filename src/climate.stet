@@ -67,4 +67,15 @@ pub fn Terrain.normals(self, summer_share: F64) -> Normals {
   }
 }
 
+// The climate that's `share` of the way from this one to `other`.
+pub fn Normals.toward(self, other: Normals, share: F64) -> Normals {
+  Normals {
+    temperature: blend(@temperature, other.temperature, share),
+    swing: blend(@swing, other.swing, share),
+    humidity: blend(@humidity, other.humidity, share),
+    downpour: blend(@downpour, other.downpour, share),
+    wind: blend(@wind, other.wind, share),
+  }
+}
+
 fn blend(from: F64, to: F64, share: F64) -> F64 { from + (to - from) * share }

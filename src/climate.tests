@@ -60,3 +60,10 @@ test "in any calendar, the seasons repeat yearly and are coldest in the coldest 
     else panic("a generated calendar's first year has day numbers")
   expect summer_share(calendar, coldest, midwinter) <= share + 1e-12
 }
+
+test "every part of a climate is mixed by the same share" {
+  from = Normals { temperature: -8.0, swing: 2.0, humidity: 0.5, downpour: 40.0, wind: 10.0 }
+  to = Normals { temperature: 8.0, swing: 6.0, humidity: 0.0, downpour: 20.0, wind: 30.0 }
+  expect from.toward(to, 0.25)
+    == Normals { temperature: -4.0, swing: 3.0, humidity: 0.375, downpour: 35.0, wind: 15.0 }
+}

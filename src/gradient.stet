@@ -180,6 +180,26 @@ pub fn length_between(a: Point, b: Point) -> Length {
   Length.units(root_rounded_up((dx * dx + dy * dy).ceil_div(10_000)))
 }
 
+// The point that's `covered` out of `length` of the way along the line from `a` to `b`.
+pub fn along(a: Point, b: Point, covered: Length, length: Length) -> Point {
+  require 0 <= covered <= length and length > 0
+  claim if covered == 0 { result == a }
+  claim if covered == length { result == b }
+
+  Point { x: between(a.x, b.x, covered, length), y: between(a.y, b.y, covered, length) }
+}
+
+// Rounds to the nearest thousandth. A half goes upward even below zero, unlike with `:half_up`.
+fn between(from: Coordinate, to: Coordinate, covered: Length, length: Length) -> Coordinate {
+  require 0 <= covered <= length and length > 0
+  claim -length.units
+    < 2 * ((result - from).units * length.units - (to - from).units * covered.units)
+    <= length.units
+
+  doubled = 2 * (to - from).units * covered.units
+  from + Distance.units((doubled + length.units).floor_div(2 * length.units))
+}
+
 fn root_rounded_up(square: Int) -> Int {
   require square >= 0
   claim result >= 0 and square <= result * result

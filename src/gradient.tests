@@ -83,3 +83,16 @@ test "one more point's allowance doesn't overflow across the largest map" {
   expect allowed_gap_rounded_up(100, corner, Point { x: -1_000_000, y: -1_000_000 })
     == 282_842_712.5
 }
+
+test "a point along a line is rounded to a thousandth, with halves going upward" {
+  (a, b) = (Point { x: -0.002, y: 0.002 }, Point { x: -0.001, y: 0.001 })
+  expect along(a, b, 0.5, 1) == Point { x: -0.001, y: 0.002 }
+  expect along(b, a, 0.5, 1) == Point { x: -0.001, y: 0.002 }
+  expect along(a, b, 0.4, 1) == a and along(a, b, 0.6, 1) == b
+}
+
+test "a point along the longest line doesn't overflow" {
+  (a, b) = (Point { x: -1_000_000, y: 1_000_000 }, Point { x: 1_000_000, y: -1_000_000 })
+  expect along(a, b, 1_414_213.6, 2_828_427.2) == Point { x: 0, y: 0 }
+  expect along(a, b, 2_828_427.2, 2_828_427.2) == b
+}

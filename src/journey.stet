@@ -1,7 +1,7 @@
 // A journey as the campaign's file describes it, and the route that it takes over the map.
 import ./calendar { BadDay, Day }
 import ./campaign { Campaign }
-import ./gradient { Length }
+import ./gradient { Length, Point }
 import ./names { Name }
 
 pub type Pace = Length where 0.1 <= it <= 1_000_000  // the distance that's covered in a day
@@ -33,6 +33,21 @@ pub data Leg {
 } where length > 0
 
 pub data Route { start: Day, legs: List<Leg> } where legs.size > 0
+
+// Where a party is. At either end of the leg, it's at a stop.
+pub data Place { leg: Leg, covered: Length } where 0 <= covered <= leg.length
+
+pub fn Place.to_go(self) -> Length { @leg.length - @covered }
+
+// Returns the position in the campaign's regions of the stop that's here, or none on the road.
+pub fn Place.stop(self) -> Size? {
+  if @covered == 0 { @leg.from } else if @covered == @leg.length { @leg.to } else { none }
+}
+
+pub fn Place.point(self, campaign: Campaign) -> Point {
+  (from, to) = (campaign.regions[@leg.from], campaign.regions[@leg.to])
+  gradient.along(from.point(), to.point(), @covered, @leg.length)
+}
 
 pub type Fault = bad_start(BadDay) | unknown_regions(List<Text>) | same_place(Text, Text)
 pub data BadJourney { name: Text, fault: Fault }

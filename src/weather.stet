@@ -1,9 +1,10 @@
-// A day's weather in every region, from the climates and the fronts.
+// A day's weather in every region and on the road, from the climates and the fronts.
 import ./calendar { Day }
 import ./campaign { Campaign, Region }
 import ./climate { Normals, Terrain }
 import ./fronts { Air, Compass, Sky }
 import ./gradient { Celsius }
+import ./journey { Journeys, Place }
 
 // Rain is in millimetres. Snow is in centimetres, each of which melts to about a millimetre.
 pub type Depth = Decimal(1)
@@ -64,6 +65,50 @@ pub fn of_day(campaign: Campaign, day: Day) -> List<Weather> uses nothing {
   natural = List.filled_by(points.size, i => natural_temperature(normals[i], airs[i]))
   temperatures = gradient.limited(natural, points, campaign.max_degrees_per_unit)
   List.filled_by(points.size, i => Weather(normals[i], airs[i], temperatures[i]))
+}
+
+pub proof fn journeys_change_no_regions_weather(campaign: Campaign, journeys: Journeys, day: Day) {
+  claim of_day(Campaign { ..campaign, journeys }, day) == of_day(campaign, day)
+}
+
+// Returns the weather of a party at `place`. `everywhere` is that day's weather in the regions.
+pub fn of_party(campaign: Campaign, place: Place, day: Day, everywhere: [Weather]) -> Weather
+    uses nothing {
+  proved require everywhere == of_day(campaign, day)
+  claim if place.stop() is some(region) { result == everywhere[region] }
+  claim every i, region in campaign.regions {
+    gradient.is_allowed_rounded_up(
+      result.temperature.units - everywhere[i].temperature.units,
+      campaign.max_degrees_per_unit,
+      place.point(campaign),
+      gradient.Point { x: region.x, y: region.y },
+    )
+  }
+
+  (normals, air) = conditions_at(campaign, place, day)
+  temperature = gradient.fitted(
+    natural_temperature(normals, air),
+    place.point(campaign),
+    everywhere.map(weather => weather.temperature),
+    campaign.regions.map(region => region.point()),
+    campaign.max_degrees_per_unit,
+  )
+  Weather(normals, air, temperature)
+}
+
+// The climate and the fronts at a party's place.
+fn conditions_at(campaign: Campaign, place: Place, day: Day) -> (Normals, Air) {
+  air = Sky(campaign.fronts, campaign.seed).air_at(place.point(campaign), day)
+  summer_share = climate.summer_share(campaign.calendar, campaign.midwinter_month(), day)
+
+  // A stop's climate isn't mixed, since floats could leave it slightly off the region's own.
+  if place.stop() is some(region) {
+    return (campaign.regions[region].terrain().normals(summer_share), air)
+  }
+
+  from = campaign.regions[place.leg.from].terrain().normals(summer_share)
+  to = campaign.regions[place.leg.to].terrain().normals(summer_share)
+  (from.toward(to, F64(place.covered.units) / F64(place.leg.length.units)), air)
 }
 
 // A region's climate goes by its own terrain, and the campaign's calendar and coldest month.

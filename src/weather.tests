@@ -1,6 +1,7 @@
 import ./calendar { Calendar, Month }
 import ./climate { Band }
 import ./fronts { Fronts }
+import ./journey { Leg }
 import ./sample { sundered_coast }
 
 const year_length = 361
@@ -152,4 +153,58 @@ test "there's weather at the far end of every range" {
 
   weathers = of_day(extreme, end * calendar.max_day)
   expect -200 < weathers[0].temperature <= weathers[1].temperature < 130
+}
+
+// The place that's `percent` of the way from one of the campaign's regions to another.
+fn place_between(world: Campaign, from: Size, to: Size, percent: Percent) -> Place {
+  length = gradient.length_between(world.regions[from].point(), world.regions[to].point())
+  leg = Leg { from, to, length, rest: 0, pace: 1, ends_in_halt: true }
+  Place { leg, covered: gradient.Length.units(length.units * percent / 100) }
+}
+
+test "a party at a stop has that region's weather, even where the limit moved it" (day: Day) {
+  coast = Campaign { ..sundered_coast(), max_degrees_per_unit: each(0, 0.01, 0.15) }
+  everywhere = of_day(coast, day)
+  expect of_party(coast, place_between(coast, 2, 7, 0), day, everywhere) == everywhere[2]
+  expect of_party(coast, place_between(coast, 2, 7, 100), day, everywhere) == everywhere[7]
+}
+
+// Up to three kilometres, a climate is linear in the elevation.
+test "a quarter of the way up a slope, a party has the weather that a region there would" {
+  foot = Region { name: "Foot", x: -100, y: 0, band: :temperate }
+  peak = Region { ..foot, name: "Peak", x: 140, y: -320, elevation: 2000.0 }
+  inn = Region { ..foot, name: "Inn", x: -40, y: -80, elevation: 500.0 }
+  slope = Campaign { ..lone_plain(:temperate), max_degrees_per_unit: 100, regions: [foot, peak] }
+  for day in 1..=360 {
+    expect of_party(slope, place_between(slope, 0, 1, 25), day, of_day(slope, day))
+      == of_day(Campaign { ..slope, regions: [inn] }, day)[0]
+  }
+}
+
+test "a region beside the road cools a party, and turns its rain to snow" {
+  west = Region { name: "West", x: -5000, y: 0, band: :tropical }
+  east = Region { ..west, name: "East", x: 5000 }
+  glacier = Region { name: "Glacier", x: 0, y: 1, elevation: 5000.0, band: :polar }
+  road = Campaign { ..lone_plain(:tropical), regions: [west, east, glacier] }
+  var snowy_days = 0
+  for day in 180..240 {
+    everywhere = of_day(road, day)
+    party = of_party(road, place_between(road, 0, 1, 50), day, everywhere)
+    expect party.temperature == everywhere[2].temperature + 0.1
+    expect party.precipitation is not :rain(_)
+    if party.precipitation is :snow(_) { snowy_days += 1 }
+  }
+
+  expect snowy_days > 10
+}
+
+test "a party anywhere in any campaign has sensible weather" (
+  world: Campaign,
+  day: Day,
+  percent: Percent,
+) {
+  last = world.regions.size - 1
+  if world.regions[0].point() == world.regions[last].point() { return }
+  party = of_party(world, place_between(world, 0, last, percent), day, of_day(world, day))
+  expect -200 < party.temperature < 130 and 0 <= party.wind_speed < 300
 }
