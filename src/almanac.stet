@@ -3,7 +3,7 @@ import unicode
 import ./calendar { Calendar, Day }
 import ./campaign { Campaign }
 import ./fronts { Compass }
-import ./weather { Percent, Precipitation, Weather }
+import ./weather { Percent, Precipitation, Weather, gale_speed, heavy_depth }
 
 pub type Almanac {
   campaign: Campaign,
@@ -64,6 +64,8 @@ spec fn row(name: Str, name_width: Int, weather: Weather) -> [u8] {
 fn describe(weather: Weather) -> Text {
   claim result.starts_with("{weather.temperature.text().pad_start(6)}°C")
   claim if result.contains("snow") { weather.temperature < 0 }
+  claim weather.is_harsh()
+    == (result.contains("heavy") or result.contains("gale") or result.contains("storm"))
 
   temperature = weather.temperature.text().pad_start(6)
   cloud = cloud_word(weather.cloud).pad_end(8) + "{weather.cloud}%".pad_start(5)
@@ -85,10 +87,10 @@ fn precipitation_text(precipitation: Precipitation) -> Text {
   match precipitation {
     :dry => "dry"
     :rain(depth) if depth < 2 => "drizzle {depth} mm"
-    :rain(depth) if depth < 15 => "rain {depth} mm"
+    :rain(depth) if depth < heavy_depth => "rain {depth} mm"
     :rain(depth) => "heavy rain {depth} mm"
     :snow(depth) if depth < 2 => "light snow {depth} cm"
-    :snow(depth) if depth < 15 => "snow {depth} cm"
+    :snow(depth) if depth < heavy_depth => "snow {depth} cm"
     :snow(depth) => "heavy snow {depth} cm"
   }
 }
@@ -98,8 +100,7 @@ fn wind_text(speed: Int, from: Compass) -> Text {
   word = match speed {
     0 | 1 => return "calm"
     2..=28 => "breeze"
-    29..=61 => "wind"
-    62..=88 => "gale"
+    29..=88 => if speed < gale_speed { "wind" } else { "gale" }
     else => "storm"
   }
 

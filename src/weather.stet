@@ -10,16 +10,26 @@ import ./journey { Journeys, Place }
 pub type Depth = Decimal(1)
 pub type Precipitation = dry | rain(Depth) | snow(Depth)
 pub type Percent = Int where 0 <= it <= 100
+pub type Speed = Int where it >= 0  // km/h
 
 pub type Weather {
   pub readonly temperature: Celsius,
   pub readonly cloud: Percent,
   pub readonly precipitation: Precipitation,
-  pub readonly wind_speed: Int,  // km/h
+  pub readonly wind_speed: Speed,
   pub readonly wind_from: Compass,
 }
   claim if @precipitation is :snow(_) { @temperature < 0 }
   claim if @precipitation is :rain(_) { @temperature >= 0 }
+
+pub const heavy_depth: Depth = 15
+pub const gale_speed = 62
+
+// Heavy rain, heavy snow, a gale or a storm.
+pub fn Weather.is_harsh(self) -> Bool {
+  (@precipitation is :rain(depth) | :snow(depth) and depth >= heavy_depth)
+    or @wind_speed >= gale_speed
+}
 
 // Returns the weather of each of the campaign's regions, in their order. It always works out the
 // whole map, since a region that isn't shown still pulls on its neighbours' temperatures.
@@ -85,6 +95,8 @@ pub fn of_party(campaign: Campaign, place: Place, day: Day, everywhere: [Weather
     )
   }
 
+  claim result.is_harsh() == is_harsh_at(campaign, place, day)
+
   (normals, air) = conditions_at(campaign, place, day)
   temperature = gradient.fitted(
     natural_temperature(normals, air),
@@ -94,6 +106,13 @@ pub fn of_party(campaign: Campaign, place: Place, day: Day, everywhere: [Weather
     campaign.max_degrees_per_unit,
   )
   Weather(normals, air, temperature)
+}
+
+// The limit only decides between rain and snow, which are heavy from the same depth. So a march
+// can ask this of every day without the cost of working out the whole map.
+pub fn is_harsh_at(campaign: Campaign, place: Place, day: Day) -> Bool uses nothing {
+  (normals, air) = conditions_at(campaign, place, day)
+  Weather(normals, air, natural_temperature(normals, air)).is_harsh()
 }
 
 // The climate and the fronts at a party's place.

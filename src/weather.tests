@@ -208,3 +208,10 @@ test "a party anywhere in any campaign has sensible weather" (
   party = of_party(world, place_between(world, 0, last, percent), day, of_day(world, day))
   expect -200 < party.temperature < 130 and 0 <= party.wind_speed < 300
 }
+
+test "weather is harsh from 15 mm of rain, 15 cm of snow or a wind of 62 km/h" {
+  (depth, wind, is_harsh) = each((14.9, 61.0, false), (15.0, 0.0, true), (0.0, 62.0, true))
+  normals = Normals { temperature: 0.0, swing: 0.0, humidity: 1.0, downpour: depth, wind }
+  air = Air { storminess: 0.0, warmth: 0.0, wind_strength: 1.0, wind_from: :west }
+  expect Weather(normals, air, each(-5, 5)).is_harsh() == is_harsh
+}
