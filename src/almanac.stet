@@ -3,10 +3,12 @@ import unicode
 import ./calendar { Calendar, Day }
 import ./campaign { Campaign }
 import ./fronts { Compass }
+import ./march { March, Morning }
 import ./weather { Percent, Precipitation, Weather, gale_speed, heavy_depth }
 
 pub type Almanac {
   campaign: Campaign,
+  party: March?,
   shown: List<Int>,  // positions in the campaign's regions
   name_width: Int,
 }
@@ -14,24 +16,31 @@ pub type Almanac {
 
 pub data UnknownRegion { name: Text }
 
-// Shows the named regions once each, in the order given, or all of them if none is named.
-pub fn Almanac.new(take campaign: Campaign, region_names: [Text]) -> Almanac {
+// Shows the named regions once each, in the order given, after any party. With no party and no
+// names, it shows them all.
+pub fn Almanac.new(
+  take campaign: Campaign,
+  region_names: [Text],
+  take party: March? = none,
+) -> Almanac {
   // Choosing regions leaves the campaign whole, since hidden ones still affect their neighbours.
   claim if succeeds { identical(result.campaign, old campaign) }
+  claim if succeeds { result.party == old party }
 
   var shown = List<Int>()
   for name in region_names {
     shown.push_unique(campaign.find_region(name) else fail UnknownRegion { name })
   }
 
-  if shown.is_empty() { shown = List.filled_by(campaign.regions.size, i => i) }
-  name_width = shown.map(i => unicode.display_width(campaign.regions[i].name)).max()
-    else panic("a campaign has a region")
-  Almanac { campaign, shown, name_width }
+  if shown.is_empty() and party is none { shown = List.filled_by(campaign.regions.size, i => i) }
+  var widths = shown.map(i => unicode.display_width(campaign.regions[i].name))
+  if party is some(march) { widths.push(unicode.display_width(march.name)) }
+  name_width = widths.max() else panic("a campaign has a region")
+  Almanac { campaign, party, shown, name_width }
 }
 
 // Passes the text to `add` a day at a time, so that a long span takes no more memory than a short
-// one.
+// one. With a party, the days have to be within its journey.
 pub fn Almanac.write<E>(self, first: Day, last: Day, add: fn([u8]) fails E) uses nothing {
   add("{@campaign.name}, seed {@campaign.seed}\n")
   for day in first..=last { add(@entry(day)) }
@@ -40,19 +49,48 @@ pub fn Almanac.write<E>(self, first: Day, last: Day, add: fn([u8]) fails E) uses
 fn Almanac.entry(self, day: Day) -> Text {
   // The heading has this day's date. Each row has its own region's weather, from the whole campaign
   // and this day alone. So it's the same whichever other days and regions are shown.
+  // A party's row likewise has the weather of that morning's place.
   claim result
-    == "\n{@campaign.calendar.date_text(day)} (day {day})\n".bytes + @shown.flat_map(i => {
-      row(@campaign.regions[i].name, @name_width, weather.of_day(@campaign, day)[i])
-    })
+    == "\n{@campaign.calendar.date_text(day)} (day {day})\n".bytes
+      + (if @party is some(march) {
+        morning = march.mornings[day - march.start]
+        party = weather.of_party(@campaign, morning.place, day, weather.of_day(@campaign, day))
+        row(march.name, @name_width, party) + "    {progress_text(@campaign, morning)}\n".bytes
+      } else {
+        "".bytes
+      })
+      + @shown.flat_map(i => {
+        row(@campaign.regions[i].name, @name_width, weather.of_day(@campaign, day)[i])
+      })
 
   everywhere = weather.of_day(@campaign, day)
   var text = heading(@campaign.calendar, day)
+  if @party is some(march) {
+    morning = march.mornings[day - march.start]
+    text.add(@row_text(march.name, weather.of_party(@campaign, morning.place, day, everywhere)))
+    text.add("    {progress_text(@campaign, morning)}\n")
+  }
+
   for region in @shown {
-    name = unicode.pad_end(@campaign.regions[region].name, @name_width)
-    text.add("  {name} {describe(everywhere[region])}\n")
+    text.add(@row_text(@campaign.regions[region].name, everywhere[region]))
   }
 
   text
+}
+
+fn Almanac.row_text(self, name: Str, weather: Weather) -> Text {
+  "  {unicode.pad_end(name, @name_width)} {describe(weather)}\n"
+}
+
+fn progress_text(campaign: Campaign, morning: Morning) -> Text {
+  from = campaign.regions[morning.place.leg.from].name
+  to = campaign.regions[morning.place.leg.to].name
+  match morning.activity {
+    :resting => "resting at {from}"
+    :full_pace => "{from} to {to}, {morning.place.to_go()} to go"
+    :half_pace => "{from} to {to}, {morning.place.to_go()} to go, half pace"
+    :arrived => "arrived at {to}"
+  }
 }
 
 fn heading(dates: Calendar, day: Day) -> Text { "\n{dates.date_text(day)} (day {day})\n" }

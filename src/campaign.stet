@@ -4,7 +4,7 @@ import ./calendar { Calendar }
 import ./climate { Band, Elevation, Exposure, Terrain }
 import ./fronts { Fronts }
 import ./gradient { Coordinate, Limit, Point }
-import ./journey { Journeys }
+import ./journey { Journey, Journeys }
 import ./names { Name }
 
 pub data Region {
@@ -52,6 +52,10 @@ pub fn Region.terrain(self) -> Terrain {
 
 pub fn Campaign.find_region(self, name: Str) -> Int? {
   @regions.find_where(region => names.are_same(region.name, name))
+}
+
+pub fn Campaign.find_journey(self, name: Str) -> read Journey? {
+  @journeys.first_where(journey => names.are_same(journey.name, name))
 }
 
 // Returns a position in the calendar's months.

@@ -115,3 +115,114 @@ test "a reader that goes away ends the tool with 141" with scenarios {
     expect process.wait_for_exit(1m) == 141
   })
 }
+
+test "a journey is shown from its start to its arrival" with scenarios {
+  with_tool(() => {
+    expect run_command("c.json --journey Company").stdout == """
+      The Sundered Coast, seed 20
+
+      3 Thaw 1492 (day 48)
+        Company    8.7°C  overcast 100%  heavy rain 21.8 mm  wind SW 52 km/h
+          Gullhaven to Elder Vale, 171.2 to go, half pace
+
+      4 Thaw 1492 (day 49)
+        Company    4.3°C  overcast 100%  heavy rain 25.8 mm  breeze W 27 km/h
+          Gullhaven to Elder Vale, 147.2 to go, half pace
+
+      5 Thaw 1492 (day 50)
+        Company    1.8°C  overcast 100%  rain 14.2 mm        wind NW 33 km/h
+          Gullhaven to Elder Vale, 123.2 to go
+
+      6 Thaw 1492 (day 51)
+        Company    0.4°C  overcast 100%  rain 2.7 mm         breeze NW 25 km/h
+          Gullhaven to Elder Vale, 75.2 to go
+
+      7 Thaw 1492 (day 52)
+        Company    3.4°C  cloudy    72%  dry                 breeze W 15 km/h
+          Gullhaven to Elder Vale, 27.2 to go
+
+      8 Thaw 1492 (day 53)
+        Company    7.7°C  overcast  89%  drizzle 0.6 mm      breeze SW 21 km/h
+          resting at Elder Vale
+
+      9 Thaw 1492 (day 54)
+        Company    8.1°C  overcast 100%  rain 5.0 mm         breeze SW 11 km/h
+          Elder Vale to Crow Pass, 92.2 to go
+
+      10 Thaw 1492 (day 55)
+        Company    5.8°C  overcast 100%  rain 8.2 mm         breeze SW 17 km/h
+          Elder Vale to Crow Pass, 62.2 to go
+
+      11 Thaw 1492 (day 56)
+        Company   -1.9°C  overcast 100%  snow 9.5 cm         breeze NW 18 km/h
+          Elder Vale to Crow Pass, 32.2 to go
+
+      12 Thaw 1492 (day 57)
+        Company   -6.7°C  overcast  95%  light snow 1.8 cm   breeze NW 12 km/h
+          Elder Vale to Crow Pass, 2.2 to go
+
+      13 Thaw 1492 (day 58)
+        Company   -8.6°C  overcast  90%  light snow 0.8 cm   breeze NW 13 km/h
+          arrived at Crow Pass
+
+      """
+  })
+}
+
+fn day_numbers(arguments: Str) -> List<Int> {
+  headings(arguments).filter_map(heading => heading.cut_last(' ').1?.trim_suffix(")").to_int())
+}
+
+test "days outside a journey are left out of the span" with scenarios {
+  with_tool(() => {
+    whole = List.filled_by(11, i => 48 + i)
+    expect day_numbers("-j company -n 2") == [48, 49]
+    expect day_numbers("-j company --to 48") == [48]
+    expect day_numbers("-j company --from 40 -n 10") == [48, 49]
+    expect day_numbers("-j company --from 57") == [57, 58]
+    expect day_numbers("-j company --from 58 --to 900") == [58]
+    expect day_numbers("-j company -n 10") == whole[..10]
+    expect day_numbers("-j company -n {each(11, 12, Int.max_value())}") == whole
+    expect day_numbers("-j company --from -1000000000") == whole
+  })
+}
+
+test "a span with none of a journey's days is refused" with scenarios {
+  with_tool(() => {
+    span = each("--from 1 --to 47", "--from 40 -n 8", "--from 59", "--from 59 -n 3")
+    expect run_command("c.json -j Company {span}") == refused(
+      "none of those days is in journey Company, which runs from 3 Thaw 1492 to 13 Thaw 1492"
+    )
+    expect run_command("c.json -j Company --to 47")
+      == refused("--to is before the first day, 3 Thaw 1492")
+  })
+}
+
+test "a journey that doesn't exist is refused" with scenarios {
+  with_tool(() => {
+    expect run_command("c.json -j Oz")
+      == refused("no journey is named Oz. The campaign has Company")
+    write_file("plain.json", without_journeys())
+    expect run_command("plain.json -j Oz")
+      == refused("no journey is named Oz. The campaign has none")
+  })
+}
+
+fn without_journeys() -> List<u8> { concat([sample.source.cut_bytes(",\n  \"journeys").0, "}"]) }
+
+test "a journey that isn't shown changes nothing" with scenarios {
+  with_tool(() => {
+    write_file("plain.json", without_journeys())
+    expect run_command("c.json --from 45 -n 20") == run_command("plain.json --from 45 -n 20")
+  })
+}
+
+test "a journey that never arrives is refused for any days, but only when it's shown"
+    with scenarios {
+  with_tool(() => {
+    write_file("late.json", sample.source.replace("3 Thaw 1492", "999999999"))
+    expect run_command("late.json -j Company -n 1")
+      == refused("journey Company hasn't arrived by the last day number, 1,000,000,000")
+    expect run_command("late.json") == run_command("c.json")
+  })
+}
