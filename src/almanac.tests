@@ -2,6 +2,7 @@ import codec
 import sha256
 import ./campaign { Region }
 import ./climate { Band }
+import ./journey
 import ./sample { sundered_coast }
 
 // This campaign has every band, leaves no setting at its default, and is crowded enough for the
@@ -186,4 +187,28 @@ test "a row shows the weather's own figures, and says snow only below freezing" 
   expect words[0] == "{weather.temperature}°C" and words[2] == "{weather.cloud}%"
   expect row.contains("snow") == (weather.precipitation is :snow(_))
   if row.contains("snow") { expect words[0].starts_with("-") }
+}
+
+test "a party's place and weather don't depend on what else is shown" (
+  seed: u64,
+  picks: List<u8>,
+  days_in: u8,
+) {
+  coast = Campaign { ..sundered_coast(), seed, max_degrees_per_unit: 0.02 }
+  march = March(coast, coast.journeys[0])
+  whole = printed(Almanac(coast, [], march), march.start, march.arrival())
+
+  // After the title, each day has a blank line, a heading and the party's two lines.
+  elapsed = Int(days_in) % march.mornings.size
+  day = march.start + elapsed
+  part = printed(Almanac(coast, picks.map(pick => coast.regions[pick % 8].name), march), day, day)
+  expect part.lines()[1..5].map(unpadded) == whole.lines()[1 + 4 * elapsed..][..4].map(unpadded)
+}
+
+test "a region's row is padded to a party's longer name" {
+  coast = sundered_coast()
+  march = March(coast, journey.Journey { ..coast.journeys[0], name: "高山 Expedition" })
+  lines = printed(Almanac(coast, ["Wolfpine"], march), 48, 48).lines()
+  expect lines[3].starts_with("  高山 Expedition    8.7°C")
+  expect columns_of(lines[5]) == columns_of(lines[3])
 }
