@@ -89,13 +89,10 @@ pub fn Journey.route(self, campaign: Campaign) -> Route {
 
 // Returns each stop's position in the campaign's regions.
 fn Journey.find_regions(self, campaign: Campaign) -> List<Size> {
+  wanted = @stops.map(stop => stop.region)
   var found = List<Size>(), unknown = Set<Text>()
-  for stop in @stops {
-    if campaign.find_region(stop.region) is some(region) {
-      found.push(region)
-    } else {
-      unknown.add(stop.region)
-    }
+  for i, position in names.find_each(wanted, campaign.regions.map(region => region.name)) {
+    if position is some(region) { found.push(region) } else { unknown.add(wanted[i]) }
   }
 
   if unknown.size > 0 {
