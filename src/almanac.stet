@@ -67,19 +67,19 @@ fn Almanac.entry(self, day: Day) -> Text {
   var text = heading(@campaign.calendar, day)
   if @party is some(march) {
     morning = march.mornings[day - march.start]
-    text.add(@row_text(march.name, weather.of_party(@campaign, morning.place, day, everywhere)))
+    @add_row(edit text, march.name, weather.of_party(@campaign, morning.place, day, everywhere))
     text.add("    {progress_text(@campaign, morning)}\n")
   }
 
   for region in @shown {
-    text.add(@row_text(@campaign.regions[region].name, everywhere[region]))
+    @add_row(edit text, @campaign.regions[region].name, everywhere[region])
   }
 
   text
 }
 
-fn Almanac.row_text(self, name: Str, weather: Weather) -> Text {
-  "  {unicode.pad_end(name, @name_width)} {describe(weather)}\n"
+fn Almanac.add_row(self, edit text: Text, name: Str, weather: Weather) {
+  text.add("  {unicode.pad_end(name, @name_width)} {describe(weather)}\n")
 }
 
 fn progress_text(campaign: Campaign, morning: Morning) -> Text {
