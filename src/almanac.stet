@@ -4,7 +4,7 @@ import ./calendar { Calendar, Day }
 import ./campaign { Campaign }
 import ./fronts { Compass }
 import ./march { March, Morning }
-import ./weather { Percent, Precipitation, Weather, gale_speed, heavy_depth }
+import ./weather { Percent, Precipitation, Speed, Weather, gale_speed, heavy_depth }
 
 pub type Almanac {
   campaign: Campaign,
@@ -79,6 +79,8 @@ fn Almanac.entry(self, day: Day) -> Text {
 }
 
 fn Almanac.add_row(self, edit text: Text, name: Str, weather: Weather) {
+  claim text.bytes == (old text).bytes + row(name, @name_width, weather)
+
   text.add("  {unicode.pad_end(name, @name_width)} {describe(weather)}\n")
 }
 
@@ -102,8 +104,6 @@ spec fn row(name: Str, name_width: Int, weather: Weather) -> [u8] {
 fn describe(weather: Weather) -> Text {
   claim result.starts_with("{weather.temperature.text().pad_start(6)}°C")
   claim if result.contains("snow") { weather.temperature < 0 }
-  claim weather.is_harsh()
-    == (result.contains("heavy") or result.contains("gale") or result.contains("storm"))
 
   temperature = weather.temperature.text().pad_start(6)
   cloud = cloud_word(weather.cloud).pad_end(8) + "{weather.cloud}%".pad_start(5)
@@ -134,7 +134,7 @@ fn precipitation_text(precipitation: Precipitation) -> Text {
 }
 
 // A gale and a storm begin where they do on the Beaufort scale.
-fn wind_text(speed: Int, from: Compass) -> Text {
+fn wind_text(speed: Speed, from: Compass) -> Text {
   word = match speed {
     0 | 1 => return "calm"
     2..=28 => "breeze"
@@ -143,4 +143,11 @@ fn wind_text(speed: Int, from: Compass) -> Text {
   }
 
   "{word} {from.label} {speed} km/h"
+}
+
+pub proof fn harsh_weather_is_what_the_words_say(weather: Weather) {
+  claim weather.is_harsh()
+    == (precipitation_text(weather.precipitation).starts_with("heavy")
+      or wind_text(weather.wind_speed, weather.wind_from).starts_with("gale")
+      or wind_text(weather.wind_speed, weather.wind_from).starts_with("storm"))
 }

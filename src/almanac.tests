@@ -212,3 +212,9 @@ test "a region's row is padded to a party's longer name" {
   expect lines[3].starts_with("  高山 Expedition    8.7°C")
   expect columns_of(lines[5]) == columns_of(lines[3])
 }
+
+test "weather slows a party just when its row says so" (weather: Weather) {
+  row = describe(weather)
+  expect weather.is_harsh()
+    == ["heavy rain", "heavy snow", "gale", "storm"].any(words => row.contains(words))
+}

@@ -1,6 +1,6 @@
 // The limit on how fast temperature may change across the map. It's all in exact decimals, so the
 // limit holds of the very figures that the almanac prints.
-part proofs/gradient
+part proofs/gradient, proofs/fitting
 
 pub type Celsius = Decimal(1)
 pub type Distance = Decimal(3)
@@ -157,7 +157,7 @@ fn allowed_gap(limit: Limit, a: Point, b: Point) -> Celsius {
 }
 
 fn allowed_gap_rounded_up(limit: Limit, a: Point, b: Point) -> Celsius {
-  claim result >= 0
+  claim result >= 0 and reaches(result.units, limit, a, b)
   claim every gap: Int {
     is_allowed_rounded_up(gap, limit, a, b) == (-result.units <= gap <= result.units)
   }
@@ -357,7 +357,27 @@ pub fn fitted(
   // Any two of these ranges overlap, so moving into one never leaves an earlier one.
   var temperature = natural
   for i, other in temperatures {
+    invariant every j in 0..i {
+      (temperature.units - temperatures[j].units).abs()
+        <= allowed_gap_rounded_up(limit, point, points[j]).units
+    }
+
     gap = allowed_gap_rounded_up(limit, point, points[i])
+    prove every j in 0..i {
+      (other.units - temperatures[j].units).abs()
+        <= gap.units + allowed_gap_rounded_up(limit, point, points[j]).units
+    } by {
+      no_detour_is_shorter(
+        other.units - temperatures[j].units,
+        gap.units,
+        allowed_gap_rounded_up(limit, point, points[j]).units,
+        limit,
+        points[i],
+        point,
+        points[j],
+      )
+    }
+
     temperature = temperature.clamp(other - gap, other + gap)
   }
 

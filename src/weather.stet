@@ -84,7 +84,7 @@ pub proof fn journeys_change_no_regions_weather(campaign: Campaign, journeys: Jo
 // Returns the weather of a party at `place`. `everywhere` is that day's weather in the regions.
 pub fn of_party(campaign: Campaign, place: Place, day: Day, everywhere: [Weather]) -> Weather
     uses nothing {
-  proved require everywhere == of_day(campaign, day)
+  proved require of_day(campaign, day) returns _ and everywhere == of_day(campaign, day)
   claim if place.stop() is some(region) { result == everywhere[region] }
   claim every i, region in campaign.regions {
     gradient.is_allowed_rounded_up(
@@ -98,11 +98,13 @@ pub fn of_party(campaign: Campaign, place: Place, day: Day, everywhere: [Weather
   claim result.is_harsh() == is_harsh_at(campaign, place, day)
 
   (normals, air) = conditions_at(campaign, place, day)
+  temperatures = everywhere.map(weather => weather.temperature)
+  points = campaign.regions.map(region => region.point())
   temperature = gradient.fitted(
     natural_temperature(normals, air),
     place.point(campaign),
-    everywhere.map(weather => weather.temperature),
-    campaign.regions.map(region => region.point()),
+    temperatures,
+    points,
     campaign.max_degrees_per_unit,
   )
   Weather(normals, air, temperature)
