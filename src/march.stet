@@ -20,6 +20,13 @@ pub type March {
 }
   claim 1 <= @mornings.size <= max_days and @start + @mornings.size - 1 <= max_day
 
+  // A party rests and arrives only at a stop, and arrives on its last morning alone.
+  claim every i, morning in @mornings {
+    (morning.activity is :arrived) == (i == @mornings.size - 1)
+      and (morning.activity is :arrived) == (morning.place.covered == morning.place.leg.length)
+      and (morning.activity is not :resting or morning.place.covered == 0)
+  }
+
 pub type NoArrival = too_long | past_last_day
 
 pub NoArrival is Shown {

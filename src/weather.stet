@@ -85,7 +85,8 @@ pub proof fn journeys_change_no_regions_weather(campaign: Campaign, journeys: Jo
 pub fn of_party(campaign: Campaign, place: Place, day: Day, everywhere: [Weather]) -> Weather
     uses nothing {
   proved require of_day(campaign, day) returns _ and everywhere == of_day(campaign, day)
-  claim if place.stop() is some(region) { result == everywhere[region] }
+  claim if place.covered == 0 { result == everywhere[place.leg.from] }
+  claim if place.covered == place.leg.length { result == everywhere[place.leg.to] }
   claim every i, region in campaign.regions {
     gradient.is_allowed_rounded_up(
       result.temperature.units - everywhere[i].temperature.units,
@@ -93,6 +94,21 @@ pub fn of_party(campaign: Campaign, place: Place, day: Day, everywhere: [Weather
       place.point(campaign),
       gradient.Point { x: region.x, y: region.y },
     )
+  }
+
+  // No other temperature within the campaign's own limit is nearer to the natural one.
+  claim every rival: Int {
+    (normals, air) = conditions_at(campaign, place, day)
+    natural = natural_temperature(normals, air).units
+    if gradient.fits_among(
+      rival,
+      place.point(campaign),
+      everywhere.map(weather => weather.temperature),
+      campaign.regions.map(region => gradient.Point { x: region.x, y: region.y }),
+      campaign.max_degrees_per_unit,
+    ) {
+      (result.temperature.units - natural).abs() <= (rival - natural).abs()
+    }
   }
 
   claim result.is_harsh() == is_harsh_at(campaign, place, day)
