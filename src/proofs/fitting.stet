@@ -27,7 +27,6 @@ proof fn no_detour_is_shorter(
   vx = limit.units * (via.x.units - b.x.units)
   vy = limit.units * (via.y.units - b.y.units)
   triangle(ux, uy, vx, vy, first * 100_000_000, second * 100_000_000)
-  roots_keep_order(direct * 100_000_000, (first + second) * 100_000_000)
 }
 
 // If vectors u and v are no longer than r and s, then their sum is no longer than r + s.
