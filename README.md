@@ -28,6 +28,7 @@ The Sundered Coast, seed 20
 | `--from DAY` | The first day, as a day number or a date. It's day 1 by default. |
 | `--to DAY` or `-n`, `--days COUNT` | The last day, or how many to show. It's 7 days by default. |
 | `-r`, `--region NAME` | Show only this region. Repeat it for several. |
+| `-j`, `--journey NAME` | Follow a travelling party. See [Journeys](#journeys). |
 | `--seed N` | Try another seed in place of the campaign's. |
 
 On a terminal, the almanac opens in `$PAGER`, or else `less`. Set `PAGER=` to do without. The exit
@@ -53,10 +54,71 @@ unit, and the defaults suit miles or kilometres.
 | `band` | `polar`, `subarctic`, `temperate`, `mediterranean`, `arid` or `tropical` | |
 | `elevation` | In metres. High ground is colder, wetter and windier | 0 |
 | `coast` | From 0 (inland) to 1 (open sea). A coast is milder, damper and windier | 0 |
+| `journeys` | A list, described [below](#journeys) | none |
 
 The limit overrules the bands and the elevations, and is rounded down to a tenth of a degree for each
 pair of regions. So on a closely spaced map, such as one of hexes, choose a limit that allows several
 tenths between neighbours. If it allows less than one, they all have the same temperature.
+
+## Journeys
+A journey gives a party's weather on the road, and the day that it arrives, without changing any
+region's weather. The example campaign has this one:
+
+```json
+{"name": "Company", "start": "3 Thaw 1492", "stops": [
+  {"region": "Gullhaven", "pace": 48},
+  {"region": "Elder Vale", "rest": 1, "pace": 30},
+  {"region": "Crow Pass"}]}
+```
+
+The Company leaves Gullhaven on 3 Thaw at 48 miles a day, rests for a day at Elder Vale, and climbs
+to Crow Pass at 30. Heavy rain halves its first two days' march, and it arrives on 13 Thaw.
+
+    tmp/almanac examples/sundered-coast.json -j Company -n 3
+
+```text
+The Sundered Coast, seed 20
+
+3 Thaw 1492 (day 48)
+  Company    8.7°C  overcast 100%  heavy rain 21.8 mm  wind SW 52 km/h
+    Gullhaven to Elder Vale, 171.2 to go, half pace
+
+4 Thaw 1492 (day 49)
+  Company    4.3°C  overcast 100%  heavy rain 25.8 mm  breeze W 27 km/h
+    Gullhaven to Elder Vale, 147.2 to go, half pace
+
+5 Thaw 1492 (day 50)
+  Company    1.8°C  overcast 100%  rain 14.2 mm        wind NW 33 km/h
+    Gullhaven to Elder Vale, 123.2 to go
+```
+
+Later days say `resting at Elder Vale`, and the last says `arrived at Crow Pass`.
+
+| Field | Meaning |
+|-|-|
+| `name` | What `-j` calls it |
+| `start` | The day on whose morning the party is at the first stop. It's text, as `--from` takes |
+| `stops` | At least two, with no two in a row at the same place. Each has the fields below |
+| `region` | The name of a region |
+| `pace` | A day's distance from this stop onward, from 0.1 to a million, with up to one decimal place. The first stop needs one |
+| `rest` | The days to stay, from 1 to 10,000, beginning with the first morning there |
+
+The last stop takes neither a pace nor a rest.
+
+**The march.** The party goes straight from stop to stop. Each day it rests or covers its pace, or
+half of that if its row shows heavy rain, heavy snow, a gale or a storm. It carries on past a stop,
+unless that has a rest or a pace or is the last. The journey's last day is its first morning at the
+last stop.
+
+**Its weather** is for its place that morning, with the fronts that are there, and a climate that
+mixes those at the two ends of the leg. Its temperature then moves as little as will keep it within
+the limit of every region's, even one that's off the road. For a party, the limit is rounded up to a
+tenth of a degree.
+
+**What's shown.** The span runs from the start to the arrival, unless `--from`, `--to` or `-n` say
+otherwise, and days outside the journey are left out. Regions follow the party only if `-r` names
+them. The exit code is 2 if no days remain, or if the party hasn't arrived by its 10,000th day or the
+last day number, whichever days you asked for.
 
 ## What's proved, and what's tested
 Proved, for every campaign and day:
@@ -78,6 +140,16 @@ Proved, for every campaign and day:
   the whole campaign. So it doesn't depend on which other days and regions are shown.
 - **The bands.** In the table of climates, every band's summer is warmer than its winter. Both get
   warmer from polar to tropical, in the order listed above, except that an arid summer is the hottest.
+- **Journeys and regions.** A campaign's journeys change no region's weather. A party at a stop has
+  exactly that region's weather.
+- **A party's temperature** differs from each region's by no more than the limit for their distance,
+  rounded up to a tenth, and no other such figure is nearer to what its climate and fronts give. The
+  rule for snow covers a party too. Both go by its place and its mixed climate, which are only tested.
+- **The march.** A marching party is marked as at half pace on just the days when its weather is heavy
+  rain, heavy snow, a gale or a storm. It rests and arrives only at a stop. A journey that's shown ends
+  with its arrival, by its 10,000th day and the last day number. How far it goes each day is only tested.
+- **A party's row** has the weather of that morning's place, whichever other days and regions are
+  shown. The march that gives the place is worked out from the campaign and the journey alone.
 
 The compiler also checks that the weather can't depend on a clock, a file or fresh random numbers.
 
@@ -93,5 +165,8 @@ Only tested:
   regions to show.
 - The other words and figures in a row, that the columns line up, and the pager. A script checks the
   limit, the dates and the snow again on what the built program prints.
+- A party's route, its progress, its place along a leg and the mixing of climates. A script compares
+  the built program's progress with a plain model's, on 82 journeys of up to 10,000 days, and checks
+  the rules for a party's weather again.
 
-Checked at run time: the campaign's ranges and names, as it's read.
+Checked at run time: the campaign's ranges, names and journeys, as it's read.
