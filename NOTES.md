@@ -1,20 +1,27 @@
 # Notes
 
 ## Open questions
-None.
+- Should snow at -0.1 or -0.2 °C read 31°F with `--imperial`? The nearest whole degree, which the
+  ticket asks for, is 32°F. But that isn't below freezing, and rule 4 forbids snow beside it. So for
+  now those rows show 31°F, and a dry day at the same temperature shows 32°F. Showing 32°F for both
+  would need rule 4 to apply only to the Celsius figure, as the limit does.
 
 ## Rules that must always hold
 1. On any day, two regions' temperatures differ by no more than the declared limit for each unit of
-   distance between them.
+   distance between them. That's in Celsius, before any conversion.
 2. A day number converts to a campaign date and back to the same day number.
 3. Every date names a real month and day of the calendar.
-4. Snow is reported only when the temperature is below freezing.
+4. Snow is reported only when the temperature is below freezing. So its row shows less than 0°C, or
+   less than 32°F.
 5. The same seed always gives the same almanac.
 6. A region's weather on a day is the same whichever other days and regions I ask to see.
 7. Journeys never change a region's weather, and a party at a stop has exactly that region's weather.
 8. A party's temperature differs from each region's by no more than the limit for their distance,
    rounded up to a tenth, and it sees snow only below freezing.
 9. A party's place and weather on a day are the same whichever days and regions I show.
+10. `--imperial` changes only the weather's figures and their units. The days, the words and a party's
+    march are the same as without it.
+11. Without `--imperial`, every almanac is exactly as it was before there was such an option.
 
 ## Other rules
 - Every year is the same length. A festival between two months can be written as a month of one day.
@@ -43,7 +50,8 @@ None.
 - The sky is clear below 20% cloud, fair below 50%, cloudy below 85%, and then overcast. Rain and snow
   are light below 2 mm or cm, and heavy from 15. The air is calm below 2 km/h, and a breeze becomes a
   wind at 29, a gale at 62 and a storm at 89.
-- The wind's direction is the one that it blows from. Rain is in millimetres, and snow in centimetres.
+- The wind's direction is the one that it blows from. Without `--imperial`, rain is in millimetres,
+  and snow in centimetres.
 - A field that the campaign file shouldn't have is refused, and so is a number out of range.
   Coordinates run to a million either way, with up to 3 decimal places, and the limit from 0 to 100,
   with up to 6. Elevation runs from -10,000 to 20,000 m. A month has 1 to a million days, and the
