@@ -3,14 +3,18 @@ import unicode
 import ./calendar { Calendar, Day }
 import ./campaign { Campaign }
 import ./fronts { Compass }
+import ./imperial
 import ./march { March, Morning }
-import ./weather { Percent, Precipitation, Speed, Weather, gale_speed, heavy_depth }
+import ./weather { Depth, Percent, Precipitation, Speed, Weather, gale_speed, heavy_depth }
+
+pub type Units = metric | imperial
 
 pub type Almanac {
   campaign: Campaign,
   party: March?,
   shown: List<Int>,  // positions in the campaign's regions
   name_width: Int,
+  units: Units,
 }
   claim every i in @shown { 0 <= i < @campaign.regions.size }
 
@@ -22,10 +26,12 @@ pub fn Almanac.new(
   take campaign: Campaign,
   region_names: [Text],
   take party: March? = none,
+  units: Units = :metric,
 ) -> Almanac {
   // Choosing regions leaves the campaign whole, since hidden ones still affect their neighbours.
   claim if succeeds { identical(result.campaign, old campaign) }
   claim if succeeds { result.party == old party }
+  claim if succeeds { result.units == units }
 
   var shown = List<Int>()
   for name in region_names {
@@ -36,7 +42,7 @@ pub fn Almanac.new(
   var widths = shown.map(i => unicode.display_width(campaign.regions[i].name))
   if party is some(march) { widths.push(unicode.display_width(march.name)) }
   name_width = widths.max() else panic("a campaign has a region")
-  Almanac { campaign, party, shown, name_width }
+  Almanac { campaign, party, shown, name_width, units }
 }
 
 // Passes the text to `add` a day at a time, so that a long span takes no more memory than a short
@@ -55,12 +61,13 @@ fn Almanac.entry(self, day: Day) -> Text {
       + (if @party is some(march) {
         morning = march.mornings[day - march.start]
         party = weather.of_party(@campaign, morning.place, day, weather.of_day(@campaign, day))
-        row(march.name, @name_width, party) + "    {progress_text(@campaign, morning)}\n".bytes
+        row(march.name, @name_width, party, @units)
+          + "    {progress_text(@campaign, morning)}\n".bytes
       } else {
         "".bytes
       })
       + @shown.flat_map(i => {
-        row(@campaign.regions[i].name, @name_width, weather.of_day(@campaign, day)[i])
+        row(@campaign.regions[i].name, @name_width, weather.of_day(@campaign, day)[i], @units)
       })
 
   everywhere = weather.of_day(@campaign, day)
@@ -79,9 +86,9 @@ fn Almanac.entry(self, day: Day) -> Text {
 }
 
 fn Almanac.add_row(self, edit text: Text, name: Str, weather: Weather) {
-  claim text.bytes == (old text).bytes + row(name, @name_width, weather)
+  claim text.bytes == (old text).bytes + row(name, @name_width, weather, @units)
 
-  text.add("  {unicode.pad_end(name, @name_width)} {describe(weather)}\n")
+  text.add("  {unicode.pad_end(name, @name_width)} {describe(weather, @units)}\n")
 }
 
 fn progress_text(campaign: Campaign, morning: Morning) -> Text {
@@ -97,19 +104,27 @@ fn progress_text(campaign: Campaign, morning: Morning) -> Text {
 
 fn heading(dates: Calendar, day: Day) -> Text { "\n{dates.date_text(day)} (day {day})\n" }
 
-spec fn row(name: Str, name_width: Int, weather: Weather) -> [u8] {
-  "  {unicode.pad_end(name, name_width)} {describe(weather)}\n".bytes
+spec fn row(name: Str, name_width: Int, weather: Weather, units: Units) -> [u8] {
+  "  {unicode.pad_end(name, name_width)} {describe(weather, units)}\n".bytes
 }
 
-fn describe(weather: Weather) -> Text {
-  claim result.starts_with("{weather.temperature.text().pad_start(6)}°C")
+fn describe(weather: Weather, units: Units) -> Text {
+  claim result.starts_with(match units {
+    :metric => "{weather.temperature.text().pad_start(6)}°C"
+    :imperial => "{"{imperial.temperature(weather)}".pad_start(6)}°F"
+  })
+
   claim if result.contains("snow") { weather.temperature < 0 }
 
-  temperature = weather.temperature.text().pad_start(6)
+  (degrees, scale) = match units {
+    :metric => (weather.temperature.text(), 'C')
+    :imperial => ("{imperial.temperature(weather)}", 'F')
+  }
+
   cloud = cloud_word(weather.cloud).pad_end(8) + "{weather.cloud}%".pad_start(5)
-  precipitation = precipitation_text(weather.precipitation).pad_end(19)
-  wind = wind_text(weather.wind_speed, weather.wind_from)
-  "{temperature}°C  {cloud}  {precipitation} {wind}"
+  precipitation = precipitation_text(weather.precipitation, units).pad_end(19)
+  wind = wind_text(weather.wind_speed, weather.wind_from, units)
+  "{degrees.pad_start(6)}°{scale}  {cloud}  {precipitation} {wind}"
 }
 
 table cloud_word(cloud: Percent) -> Str {
@@ -119,22 +134,28 @@ table cloud_word(cloud: Percent) -> Str {
   else    => "overcast"
 }
 
-fn precipitation_text(precipitation: Precipitation) -> Text {
+fn precipitation_text(precipitation: Precipitation, units: Units) -> Text {
   claim result.contains("snow") == (precipitation is :snow(_))
 
-  match precipitation {
-    :dry => "dry"
-    :rain(depth) if depth < 2 => "drizzle {depth} mm"
-    :rain(depth) if depth < heavy_depth => "rain {depth} mm"
-    :rain(depth) => "heavy rain {depth} mm"
-    :snow(depth) if depth < 2 => "light snow {depth} cm"
-    :snow(depth) if depth < heavy_depth => "snow {depth} cm"
-    :snow(depth) => "heavy snow {depth} cm"
+  match (precipitation, units) {
+    (:dry, _) => "dry"
+    (:rain(depth), :metric) => "{rain_word(depth)} {depth} mm"
+    (:rain(depth), :imperial) => "{rain_word(depth)} {imperial.rain(depth)} in"
+    (:snow(depth), :metric) => "{snow_word(depth)} {depth} cm"
+    (:snow(depth), :imperial) => "{snow_word(depth)} {imperial.snow(depth)} in"
   }
 }
 
+fn rain_word(depth: Depth) -> Str {
+  if depth < 2 { "drizzle" } else if depth < heavy_depth { "rain" } else { "heavy rain" }
+}
+
+fn snow_word(depth: Depth) -> Str {
+  if depth < 2 { "light snow" } else if depth < heavy_depth { "snow" } else { "heavy snow" }
+}
+
 // A gale and a storm begin where they do on the Beaufort scale.
-fn wind_text(speed: Speed, from: Compass) -> Text {
+fn wind_text(speed: Speed, from: Compass, units: Units) -> Text {
   word = match speed {
     0 | 1 => return "calm"
     2..=28 => "breeze"
@@ -142,12 +163,15 @@ fn wind_text(speed: Speed, from: Compass) -> Text {
     else => "storm"
   }
 
-  "{word} {from.label} {speed} km/h"
+  match units {
+    :metric => "{word} {from.label} {speed} km/h"
+    :imperial => "{word} {from.label} {imperial.miles_an_hour(speed)} mph"
+  }
 }
 
-pub proof fn harsh_weather_is_what_the_words_say(weather: Weather) {
+pub proof fn harsh_weather_is_what_the_words_say(weather: Weather, units: Units) {
   claim weather.is_harsh()
-    == (precipitation_text(weather.precipitation).starts_with("heavy")
-      or wind_text(weather.wind_speed, weather.wind_from).starts_with("gale")
-      or wind_text(weather.wind_speed, weather.wind_from).starts_with("storm"))
+    == (precipitation_text(weather.precipitation, units).starts_with("heavy")
+      or wind_text(weather.wind_speed, weather.wind_from, units).starts_with("gale")
+      or wind_text(weather.wind_speed, weather.wind_from, units).starts_with("storm"))
 }

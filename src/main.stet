@@ -3,7 +3,7 @@ import cli
 import io
 import system
 import user
-import ./almanac { Almanac }
+import ./almanac { Almanac, Units }
 import ./calendar { Calendar, Day }
 import ./campaign { Campaign }
 import ./march { March }
@@ -21,6 +21,7 @@ data Options {
   regions: List<Text>,  // show only this region
   journey: Text?,       // follow this journey, by default from its start to its arrival
   seed: u64?,           // use this seed in place of the campaign's
+  imperial: Bool,       // show the weather in Fahrenheit, inches and miles an hour
 } where to is none or days is none, "give either --to or --days, but not both"
 
 Options is cli.Cli {
@@ -110,7 +111,8 @@ fn run(options: Options) {
     none => chosen_span(options, world.calendar)
   }
 
-  book = Almanac(world, options.regions, party) catch unknown {
+  units: Units = if options.imperial { :imperial } else { :metric }
+  book = Almanac(world, options.regions, party, units) catch unknown {
     known = world.regions.map(region => region.name).join(", ")
     fail Failure.bad_input("no region is named {unknown.name}. The campaign has {known}")
   }

@@ -411,3 +411,47 @@ test "a journey that's too long is refused, even for its first day" with scenari
       == refused("journey Sledge hasn't arrived by its 10,000th day")
   })
 }
+
+test "--imperial shows Fahrenheit, inches and miles an hour" with scenarios {
+  with_tool(() => {
+    command = "c.json --from '3 Thaw 1492' -n 3 -r Gullhaven -r 'Crow Pass'"
+    expect run_command("{command} --imperial").stdout == """
+      The Sundered Coast, seed 20
+
+      3 Thaw 1492 (day 48)
+        Gullhaven     48°F  overcast 100%  heavy rain 0.86 in  wind SW 32 mph
+        Crow Pass     20°F  cloudy    63%  dry                 breeze S 11 mph
+
+      4 Thaw 1492 (day 49)
+        Gullhaven     40°F  overcast 100%  heavy rain 1.01 in  wind W 20 mph
+        Crow Pass     25°F  overcast 100%  snow 2.5 in         wind S 29 mph
+
+      5 Thaw 1492 (day 50)
+        Gullhaven     37°F  overcast 100%  rain 0.50 in        wind NW 24 mph
+        Crow Pass     13°F  overcast 100%  heavy snow 8.5 in   breeze SW 11 mph
+
+      """
+    expect run_command(command).stdout == """
+      The Sundered Coast, seed 20
+
+      3 Thaw 1492 (day 48)
+        Gullhaven    8.7°C  overcast 100%  heavy rain 21.8 mm  wind SW 52 km/h
+        Crow Pass   -6.6°C  cloudy    63%  dry                 breeze S 18 km/h
+
+      4 Thaw 1492 (day 49)
+        Gullhaven    4.5°C  overcast 100%  heavy rain 25.7 mm  wind W 32 km/h
+        Crow Pass   -4.1°C  overcast 100%  snow 6.4 cm         wind S 46 km/h
+
+      5 Thaw 1492 (day 50)
+        Gullhaven    3.0°C  overcast 100%  rain 12.6 mm        wind NW 38 km/h
+        Crow Pass  -10.6°C  overcast 100%  heavy snow 21.7 cm  breeze SW 18 km/h
+
+      """
+  })
+}
+
+test "the help lists --imperial" with scenarios {
+  with_tool(() => {
+    expect run_command("--help").stdout.contains("\n  --imperial  ")
+  })
+}
