@@ -10,6 +10,14 @@ const freezing_fahrenheit = 32
 // The temperature to show for this weather. Snow is reported only below freezing, so beside snow,
 // -0.1 and -0.2 °C become 31 °F, though 32 is nearer.
 pub fn temperature(weather: Weather) -> Int {
+  claim if weather.precipitation is :snow(_) { result < 32 }
+  claim if weather.precipitation is :rain(_) { result >= 32 }
+  claim if weather.precipitation is :snow(_) and -2 <= weather.temperature.units <= -1 {
+    result == 31
+  } else {
+    is_nearest(result - 32, 9 * weather.temperature.units, 5 * 10)
+  }
+
   degrees = fahrenheit(weather.temperature)
   if weather.precipitation is :snow(_) { min(degrees, freezing_fahrenheit - 1) } else { degrees }
 }
@@ -18,19 +26,42 @@ fn fahrenheit(celsius: Celsius) -> Int { scaled(celsius.units, 9, 50) + freezing
 
 // An inch is 254 tenths of a millimetre. Whatever falls shows as more than nothing.
 pub fn rain(millimetres: Depth) -> RainInches {
+  claim result >= 0.01
+  claim if millimetres.units >= 2 {
+    is_nearest(result.units, 100 * millimetres.units, 254)
+  } else {
+    result == 0.01
+  }
+
   RainInches.units(max(scaled(millimetres.units, 100, 254), 1))
 }
 
 // A tenth of a centimetre is a millimetre, and ten inches are 254 of those.
 pub fn snow(centimetres: Depth) -> SnowInches {
+  claim result >= 0.1
+  claim if centimetres.units >= 2 {
+    is_nearest(result.units, 100 * centimetres.units, 254)
+  } else {
+    result == 0.1
+  }
+
   SnowInches.units(max(scaled(centimetres.units, 100, 254), 1))
 }
 
 // A mile is 1.609344 km.
-pub fn miles_an_hour(speed: Speed) -> Int { scaled(speed, 1_000_000, 1_609_344) }
+pub fn miles_an_hour(speed: Speed) -> Int {
+  claim is_nearest(result, 1_000_000 * speed, 1_609_344)
+
+  scaled(speed, 1_000_000, 1_609_344)
+}
 
 // Multiplies by a fraction, and rounds to the nearest. Halves go upward even below zero, where
 // `mul_div` would take them away from zero.
 fn scaled(figure: Int, numerator: Int, denominator: Int) -> Int {
   Int((2 * i128(figure) * numerator + denominator).floor_div(2 * denominator))
+}
+
+// Whether the fraction is from `whole` less a half up to, but not including, `whole` and a half.
+spec fn is_nearest(whole: Int, numerator: Int, denominator: Int) -> Bool {
+  (2 * whole - 1) * denominator <= 2 * numerator < (2 * whole + 1) * denominator
 }
