@@ -30,10 +30,31 @@ The Sundered Coast, seed 20
 | `-r`, `--region NAME` | Show only this region. Repeat it for several. |
 | `-j`, `--journey NAME` | Follow a travelling party. See [Journeys](#journeys). |
 | `--seed N` | Try another seed in place of the campaign's. |
+| `--imperial` | Show Fahrenheit, inches and miles an hour. See [Imperial units](#imperial-units). |
 
 On a terminal, the almanac opens in `$PAGER`, or else `less`. Set `PAGER=` to do without. The exit
 code is 2 for a mistake in the command or the campaign, and 3 if the output or the pager failed. A
 pipe that closes early, as with `| head`, ends it quietly with 141.
+
+## Imperial units
+`--imperial` converts the weather of regions and parties. Here's one row without it and with it:
+
+```text
+  Gullhaven    8.7°C  overcast 100%  heavy rain 21.8 mm  wind SW 52 km/h
+  Gullhaven     48°F  overcast 100%  heavy rain 0.86 in  wind SW 32 mph
+```
+
+Each figure is converted from the printed metric one, and rounded to the nearest, with halves going
+upward.
+- **Temperature** is in whole degrees, so 12.5°C is 55°F, and -22.5°C is -8°F. There's one exception.
+  Snow is reported only below freezing, so when it snows, -0.1°C and -0.2°C are 31°F and not 32°F.
+- **Rain and snow** are in inches, with two decimal places for rain and one for snow. If anything
+  falls, it shows as at least 0.01 of rain or 0.1 of snow.
+- **Wind** is in whole miles an hour.
+
+The words still go by the metric figures, so 0.59 in may be rain or heavy rain. Distances to go stay
+in the map's own unit. The campaign stays metric too: elevations are in metres, and its limit applies
+to the Celsius figures, before they're converted.
 
 ## Describing a campaign
 Copy [examples/sundered-coast.json](examples/sundered-coast.json). Distances are in your map's own
@@ -122,8 +143,8 @@ last day number, whichever days you asked for.
 
 ## What's proved, and what's tested
 Proved, for every campaign and day:
-- **The limit.** No two regions' temperatures differ by more than the limit times the distance
-  between them.
+- **The limit.** No two regions' Celsius temperatures differ by more than the limit times the
+  distance between them.
 - **How it's kept.** If the whole map already keeps the limit, no temperature changes. Otherwise each
   ends up halfway, rounded down to a tenth, between the least cooling and the least warming that would
   keep it. The greatest cooling equals the greatest warming, or is a tenth more, and no other way to
@@ -132,7 +153,7 @@ Proved, for every campaign and day:
 - **Dates.** A day number converts to a date and back to the same number. The date that's printed
   for it is that date, and is a real month and day of the calendar.
 - **Snow.** It only snows below 0 °C, and only rains at 0 °C or above. The text of a region's weather
-  begins with its temperature, and says "snow" only if that's below 0 °C.
+  begins with its temperature, and says "snow" only if that's below 0 °C, or 32 °F with `--imperial`.
 - **What the weather goes by.** A region's weather is worked out from its own place and terrain, and
   the campaign's seed, fronts, calendar and coldest month. Other regions and the limit affect only its
   temperature, and so whether what falls is rain or snow.
@@ -150,6 +171,9 @@ Proved, for every campaign and day:
   with its arrival, by its 10,000th day and the last day number. How far it goes each day is only tested.
 - **A party's row** has the weather of that morning's place, whichever other days and regions are
   shown. The march that gives the place is worked out from the campaign and the journey alone.
+- **Imperial units.** A row has the same weather in either units, and the same words for its
+  precipitation and wind. Each conversion rounds as [described above](#imperial-units), and it never
+  rains below 32 °F. That the converted rain, snow and wind are what a row prints is only tested.
 
 The compiler also checks that the weather can't depend on a clock, a file or fresh random numbers.
 
@@ -168,5 +192,7 @@ Only tested:
 - A party's route, its progress, its place along a leg and the mixing of climates. A script compares
   the built program's progress with a plain model's, on 82 journeys of up to 10,000 days, and checks
   the rules for a party's weather again.
+- That `--imperial` changes nothing else. A script converts over 40,000 days of metric almanacs with
+  exact fractions, and compares the whole text with what the option prints.
 
 Checked at run time: the campaign's ranges, names and journeys, as it's read.
