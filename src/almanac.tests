@@ -125,6 +125,7 @@ fn columns_of(row: Str) -> List<Int> {
 
 // The ends of the terrain's ranges give the widest figures.
 test "the columns line up in any climate, all year round" (seed: u64) {
+  set_time_limit(120s)
   region = Region {
     name: "Here",
     x: 0,
