@@ -145,54 +145,56 @@ last day number, whichever days you asked for.
 Proved, for every campaign and day:
 - **The limit.** No two regions' Celsius temperatures differ by more than the limit times the
   distance between them.
-- **How it's kept.** If the whole map already keeps the limit, no temperature changes. Otherwise each
-  ends up halfway, rounded down to a tenth, between the least cooling and the least warming that would
-  keep it. The greatest cooling equals the greatest warming, or is a tenth more, and no other way to
-  keep the limit has a smaller greatest change. That's about the region that moves most: another may
-  move several degrees further than it had to (see NOTES.md).
+- **How it's kept.** If the whole map already keeps the limit, no temperature changes. Otherwise the
+  warm side and the cold side give way equally, to a tenth of a degree. Each region ends up halfway
+  between what it would be if regions were only cooled, and if they were only warmed. The biggest
+  change is as small as it can be, but another region may move several degrees further than it had to
+  (see NOTES.md).
 - **Dates.** A day number converts to a date and back to the same number. The date that's printed
   for it is that date, and is a real month and day of the calendar.
-- **Snow.** It only snows below 0 °C, and only rains at 0 °C or above. The text of a region's weather
-  begins with its temperature, and says "snow" only if that's below 0 °C, or 32 °F with `--imperial`.
+- **Snow.** For regions and parties alike, it snows only below 0 °C, and rains only at 0 °C or above.
+  A row shows its weather's temperature, and reports snow only if that's below 0°C, or 32°F with
+  `--imperial`.
 - **What the weather goes by.** A region's weather is worked out from its own place and terrain, and
-  the campaign's seed, fronts, calendar and coldest month. Other regions and the limit affect only its
-  temperature, and so whether what falls is rain or snow.
-- **What's shown.** A day's entry has a row for each chosen region, with that region's weather from
-  the whole campaign. So it doesn't depend on which other days and regions are shown.
+  the campaign's seed, fronts, calendar and coldest month. Other regions and the limit affect it only
+  through its temperature, which decides between rain and snow. They aren't meant to change its cloud,
+  its wind or how much falls, but that part isn't proved.
+- **What's shown.** Each chosen region has a row for the day. Its weather is the same whichever other
+  days and regions are shown, and so are a party's place and weather.
 - **The bands.** In the table of climates, every band's summer is warmer than its winter. Both get
   warmer from polar to tropical, in the order listed above, except that an arid summer is the hottest.
 - **Journeys and regions.** A campaign's journeys change no region's weather. A party at a stop has
   exactly that region's weather.
 - **A party's temperature** differs from each region's by no more than the limit for their distance,
-  rounded up to a tenth, and no other such figure is nearer to what its climate and fronts give. The
-  rule for snow covers a party too. Both go by its place and its mixed climate, which are only tested.
-- **The march.** A marching party is marked as at half pace on just the days when its weather is heavy
-  rain, heavy snow, a gale or a storm. It rests and arrives only at a stop. A journey that's shown ends
-  with its arrival, by its 10,000th day and the last day number. How far it goes each day is only tested.
-- **A party's row** has the weather of that morning's place, whichever other days and regions are
-  shown. The march that gives the place is worked out from the campaign and the journey alone.
-- **Imperial units.** A row has the same weather in either units, and the same words for its
-  precipitation and wind. Each conversion rounds as [described above](#imperial-units), and it never
-  rains below 32 °F. That the converted rain, snow and wind are what a row prints is only tested.
+  rounded up to a tenth. It moves as little as that allows from what its climate and fronts give.
+- **The march.** A day's march counts as half pace just when the party's weather is heavy rain, heavy
+  snow, a gale or a storm. A party rests and arrives only at a stop. A journey that's accepted arrives
+  by its 10,000th day and the last day number.
+- **Imperial units.** A row describes the same weather in either units, and each conversion rounds as
+  [described above](#imperial-units). It never rains below 32 °F. The units don't change the word
+  that's chosen for the rain, snow or wind, such as "drizzle" or "gale".
 
 The compiler also checks that the weather can't depend on a clock, a file or fresh random numbers.
-
-The proofs stop at the formulas for seasons, terrain, fronts, cloud, precipitation and wind. They show
-what those are given, and not that their answers are sensible. They also don't rule out a crash.
+The proofs don't rule out a crash.
 
 Only tested:
-- Those formulas: each band's winter and summer, the coldest month, the drift of the fronts, and that
-  there's weather at the far ends of the ranges.
-- That a seed gives the almanac that it always gave. Tests pin the whole text of two campaigns, each
-  with every band, for 3,610 and 1,000 days.
-- Reading the campaign, the options and a typed date, matching names, and choosing the days and
+- **The formulas** for seasons, terrain, fronts, cloud, precipitation and wind. No proof says that
+  their answers are sensible. Tests cover each band's winter and summer, the coldest month, the drift
+  of the fronts, and the far ends of the ranges.
+- **That a seed gives the almanac that it always gave.** Tests pin the whole text of two campaigns,
+  each with every band, for 3,610 and 1,000 days.
+- **Reading** the campaign, the options and a typed date, matching names, and choosing the days and
   regions to show.
-- The other words and figures in a row, that the columns line up, and the pager. A script checks the
-  limit, the dates and the snow again on what the built program prints.
-- A party's route, its progress, its place along a leg and the mixing of climates. A script compares
-  the built program's progress with a plain model's, on 82 journeys of up to 10,000 days, and checks
-  the rules for a party's weather again.
-- That `--imperial` changes nothing else. A script converts over 40,000 days of metric almanacs with
-  exact fractions, and compares the whole text with what the option prints.
+- **Most of the printed text,** in either units. That's a row's cloud, precipitation and wind, the line
+  under a party's row (including "half pace"), the columns and the pager. A script checks the limit,
+  the dates and the snow again on what the built program prints.
+- **Where a party is.** That's its route, how far it goes each day, which stops it rests and arrives
+  at, and that a journey which arrives in time isn't refused. A script compares the built program's
+  progress with a plain model's, on 82 journeys of up to 10,000 days, and checks the rules for a
+  party's weather again.
+- **The rest of a party's weather on the road:** the mixing of climates, and that its cloud,
+  precipitation and wind are the right ones for its place.
+- **That `--imperial` changes nothing else.** A script converts over 40,000 days of metric almanacs
+  with exact fractions, and compares the whole text with what the option prints.
 
 Checked at run time: the campaign's ranges, names and journeys, as it's read.
