@@ -34,3 +34,35 @@ and calendar.
 - At the example's limit, a 4,000 m peak 5 units from a temperate valley turns day 200's -10.4°C and
   15.6°C into 2.2°C and 2.9°C, with no warning.
 - With 2,500 regions, a year takes 37 s even if only one is shown. A week of 10,000 takes 11 s.
+
+## 2027-01-07, a second review, at af27e5c
+**No bug found.** I looked where the review above didn't. Its two questions are still open.
+
+### What I tried
+- **The same seed, over time and builds.** 400 random campaigns print the same text as the versions
+  before journeys and before `--imperial`, and as a development build. Their journeys match too. The
+  first version differs only in the spacing beside 100 mm or cm, which c150834 mended.
+- **Edits that should change nothing,** on those campaigns: shuffling the regions, and adding a copy
+  of one. Changing the limit left every cloud, depth and wind as it was, which README.md says isn't
+  proved.
+- **The noise:** regions on its grid, fronts from 0.1 to 30 days apart, related seeds, and 200,000
+  days without a repeated fortnight of cloud. Coasts and high ground do what README.md says.
+- **Files from other tools:** a byte-order mark, CRLF, UTF-16, Latin-1, quoted numbers, nulls, and
+  a million nested brackets. Also odd file names, repeated options, and names with ß, a final sigma,
+  joiners or separate accents. Each was read correctly, or refused with a message.
+- **Waiting and stopping:** a pager, a reader and a piped campaign that each stall for 11 minutes; a
+  non-blocking pipe; Ctrl-Z and `fg` in `less`; and closing the terminal, which leaves nothing running.
+- **Size:** 3,000,000 days of the example take 40 s and 14 MB. A day of 10,000 regions with Cyrillic
+  names takes 8 s with 1,000 `-r` options, and 5 s with 1,000 journeys.
+
+### For the owner to decide
+Neither breaks a rule. Both use the example's seed, calendar and limit, and changing either would
+change existing almanacs.
+1. **Should a party feel a region that it crosses without a stop there?** Put arid West at (0, 0),
+   tropical Oasis at (100, 0) and arid East at (200, 0). Send a party from West to East at a pace of
+   100, starting on day 187. On day 188 it's exactly at Oasis, and is "fair 41%, dry" at full pace,
+   while Oasis has "heavy rain 29.9 mm". The journeys ticket asks for that, since only a leg's ends
+   are mixed. Making Oasis a stop gets round it.
+2. **Should an inland plain ever have a gale?** A temperate region at (13, 7), with the default
+   elevation and coast, has none in 1,000 years, and its strongest wind is 57 km/h. The band doesn't
+   affect the wind. With `coast` at 1, the same place has 44 days of gale or storm in 20 years.
