@@ -1,57 +1,50 @@
 # Notes
 
-## Open questions
-- Should snow at -0.1 or -0.2 °C read 31°F with `--imperial`? The nearest whole degree, which the
-  ticket asks for, is 32°F. But that isn't below freezing, and rule 4 forbids snow beside it. So for
-  now those rows show 31°F, and a dry day at the same temperature shows 32°F. Showing 32°F for both
-  would need rule 4 to apply only to the Celsius figure, as the limit does.
-
 ## Rules that must always hold
 1. On any day, two regions' temperatures differ by no more than the declared limit for each unit of
-   distance between them. That's in Celsius, before any conversion.
+   distance between them. So do a party's and each region's, with the allowance rounded up to a tenth
+   of a degree. That's in Celsius, before any conversion.
 2. A day number converts to a campaign date and back to the same day number.
 3. Every date names a real month and day of the calendar.
-4. Snow is reported only when the temperature is below freezing. So its row shows less than 0°C, or
-   less than 32°F.
+4. Snow is reported only when the temperature is below freezing, for a region or a party. So its row
+   shows less than 0°C, or less than 32°F.
 5. The same seed always gives the same almanac.
-6. A region's weather on a day is the same whichever other days and regions I ask to see.
+6. A region's weather on a day, and a party's place and weather, are the same whichever other days
+   and regions are shown.
 7. Journeys never change a region's weather, and a party at a stop has exactly that region's weather.
-8. A party's temperature differs from each region's by no more than the limit for their distance,
-   rounded up to a tenth, and it sees snow only below freezing.
-9. A party's place and weather on a day are the same whichever days and regions I show.
-10. `--imperial` changes only the weather's figures and their units. The days, the words and a party's
-    march are the same as without it.
-11. Without `--imperial`, every almanac is exactly as it was before there was such an option.
+8. `--imperial` changes only the weather's figures and their units. The days, the words and a party's
+   march are the same as without it.
 
 ## Other rules
-- Every year is the same length. A festival between two months can be written as a month of one day.
+### The limit
 - Distance is the straight line between two places on the flat map. Elevation doesn't count, so the
   limit also evens out a peak and its valley.
-- The limit overrules the climates. A campaign whose climates ask for more is accepted, and its
-  temperatures are drawn together with no warning.
-- The limit holds of the printed tenths of a degree. So regions too close to be allowed a tenth share
-  one temperature, and so does a whole chain of them, again with no warning.
-- A region may move though its neighbour's giving way would have been enough. With -10, 30 and 10 °C
-  in a row, and 10 degrees allowed between neighbours, the answer is 5, 15 and 15.
 - Only temperature is limited. A desert can be cloudless while it rains in a jungle a mile away.
 - A campaign may have any number of regions. Every pair is compared on each day that's shown, even if
-  only one region is.
-- Where the limit applies, the warm side and the cold side give way equally, and an odd tenth comes
-  off the warm side. Every region in the campaign takes part, so adding or moving one can change its
-  neighbours' temperatures.
+  only one region is, so adding or moving a region can change its neighbours' temperatures.
+- Each region ends up halfway between what it would be if regions were only cooled, and if they were
+  only warmed, with an odd tenth coming off the warm side. So a region may move though its neighbour's
+  giving way would have been enough. With -10, 30 and 10°C in a row, and 10 degrees allowed between
+  neighbours, the answer is 5, 15 and 15.
+
+### Days and seasons
+- Every year is the same length. A festival between two months can be written as a month of one day.
 - The whole map has its winter at the same time.
 - A day's fronts go by its day number, so changing `first_year` only relabels the years.
 - Days before day 1 are 0, -1 and so on. Day numbers run to a billion either way.
 - A date is typed as DAY MONTH YEAR, always with its year.
-- Month, region and journey names match in any case, so two of a kind can't differ only by case. The
-  Turkish ı and İ don't match I and i. A name can't be empty, begin or end with a space, or hold a
-  control character.
+
+### What's printed
 - Regions are listed in the order they're asked for, once each, or else in the campaign's order.
 - The sky is clear below 20% cloud, fair below 50%, cloudy below 85%, and then overcast. Rain and snow
   are light below 2 mm or cm, and heavy from 15. The air is calm below 2 km/h, and a breeze becomes a
   wind at 29, a gale at 62 and a storm at 89.
-- The wind's direction is the one that it blows from. Without `--imperial`, rain is in millimetres,
-  and snow in centimetres.
+- The wind's direction is the one that it blows from.
+
+### Names and ranges
+- Month, region and journey names match in any case, so two of a kind can't differ only by case. The
+  Turkish ı and İ don't match I and i. A name can't be empty, begin or end with a space, or hold a
+  control character.
 - A field that the campaign file shouldn't have is refused, and so is a number out of range.
   Coordinates run to a million either way, with up to 3 decimal places, and the limit from 0 to 100,
   with up to 6. Elevation runs from -10,000 to 20,000 m. A month has 1 to a million days, and the
@@ -66,7 +59,7 @@
 - A leg's length is rounded up to a tenth, and the share of it that's covered goes by that length.
   The party's coordinates are rounded to the nearest thousandth, with halves going east and north.
 - The morning's weather sets the whole day's pace, even past a stop. Half a pace is rounded up to a
-  tenth. A day's march ends at a stop that has a rest or a pace, or is the last.
-- The start is a journey's first day, and it has to arrive by its 10,000th, and by the last day number.
+  tenth.
+- The start counts as the first of the 10,000 days that a journey may take.
 - `-n` counts from `--from`, and the days outside the journey are left out afterwards. So with a
   journey, `-n` may reach past the last day number.

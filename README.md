@@ -32,9 +32,9 @@ The Sundered Coast, seed 20
 | `--seed N` | Try another seed in place of the campaign's. |
 | `--imperial` | Show Fahrenheit, inches and miles an hour. See [Imperial units](#imperial-units). |
 
-On a terminal, the almanac opens in `$PAGER`, or else `less`. Set `PAGER=` to do without. The exit
-code is 2 for a mistake in the command or the campaign, and 3 if the output or the pager failed. A
-pipe that closes early, as with `| head`, ends it quietly with 141.
+On a terminal, the almanac opens in `$PAGER`, or else `less`. It's printed in full if there's no
+`less`, or if you set `PAGER=`. The exit code is 2 for a mistake in the command or the campaign, and 3
+if the output or the pager failed. A pipe that closes early, as with `| head`, ends it quietly with 141.
 
 ## Imperial units
 `--imperial` converts the weather of regions and parties. Here's one row without it and with it:
@@ -77,9 +77,11 @@ unit, and the defaults suit miles or kilometres.
 | `coast` | From 0 (inland) to 1 (open sea). A coast is milder, damper and windier | 0 |
 | `journeys` | A list, described [below](#journeys) | none |
 
-The limit overrules the bands and the elevations, and is rounded down to a tenth of a degree for each
-pair of regions. So on a closely spaced map, such as one of hexes, choose a limit that allows several
-tenths between neighbours. If it allows less than one, they all have the same temperature.
+The limit overrules the bands and the elevations. Where they ask for a bigger difference than it
+allows, the temperatures are drawn together with no warning. What it allows each pair of regions is
+rounded down to a tenth of a degree. So on a closely spaced map, such as one of hexes, choose a limit
+that allows several tenths between neighbours. If it allows less than one, a whole chain of
+neighbours has the same temperature.
 
 ## Journeys
 A journey gives a party's weather on the road, and the day that it arrives, without changing any
@@ -134,7 +136,8 @@ last stop.
 **Its weather** is for its place that morning, with the fronts that are there, and a climate that
 mixes those at the two ends of the leg. Its temperature then moves as little as will keep it within
 the limit of every region's, even one that's off the road. For a party, the limit is rounded up to a
-tenth of a degree.
+tenth of a degree. A party doesn't take on the climate of a region that it only crosses, so make that
+region a stop if you want its weather.
 
 **What's shown.** The span runs from the start to the arrival, unless `--from`, `--to` or `-n` say
 otherwise, and days outside the journey are left out. Regions follow the party only if `-r` names
