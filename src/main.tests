@@ -2,9 +2,11 @@
 import server/scenarios { CommandResult, run_command, start_command, write_file }
 import ./sample
 
+const dry_road: [u8] = embed "pinned/dry-road.json"
 const far_ends: [u8] = embed "pinned/far-ends.json"
 const narrow_sea: [u8] = embed "pinned/narrow-sea.json"
 const odd_isle: [u8] = embed "pinned/odd-isle.json"
+const steep_country: [u8] = embed "pinned/steep-country.json"
 
 fn with_tool(scene: fn()) {
   scenarios.run(
@@ -32,6 +34,49 @@ test "one region on one date" with scenarios {
 
       5 Thaw 1492 (day 50)
         Elder Vale   -0.3°C  overcast 100%  heavy snow 16.8 cm  breeze NW 18 km/h
+
+      """
+  })
+}
+
+test "regions are shown once each, in the order asked, on days before the first too"
+    with scenarios {
+  with_tool(() => {
+    command = "c.json --from -1 --to '1 deepwinter 1492' -r 'the rime' -r Gullhaven -r 'The Rime'"
+    expect run_command(command).stdout == """
+      The Sundered Coast, seed 20
+
+      44 Frostfall 1491 (day -1)
+        The Rime   -25.4°C  fair      31%  dry                 breeze SW 17 km/h
+        Gullhaven    5.8°C  overcast 100%  rain 3.5 mm         breeze W 25 km/h
+
+      45 Frostfall 1491 (day 0)
+        The Rime   -27.7°C  fair      46%  dry                 breeze SW 11 km/h
+        Gullhaven    5.3°C  cloudy    82%  dry                 breeze W 18 km/h
+
+      1 Deepwinter 1492 (day 1)
+        The Rime   -25.8°C  cloudy    67%  dry                 breeze S 23 km/h
+        Gullhaven    7.4°C  overcast 100%  rain 2.9 mm         wind SW 43 km/h
+
+      """
+  })
+}
+
+test "the limit evens out a peak and its valley, with no warning" with scenarios {
+  with_tool(() => {
+    write_file("steep.json", steep_country)
+    result = run_command("steep.json --from 200 -n 2")
+    expect result.exit_code == 0 and result.stderr == ""
+    expect result.stdout == """
+      Steep Country, seed 20
+
+      19 Highsun 1492 (day 200)
+        Peak      2.2°C  overcast  85%  drizzle 0.2 mm      breeze NW 27 km/h
+        Valley    2.9°C  cloudy    68%  dry                 breeze NW 13 km/h
+
+      20 Highsun 1492 (day 201)
+        Peak      3.7°C  cloudy    58%  dry                 breeze N 6 km/h
+        Valley    4.4°C  fair      42%  dry                 breeze N 3 km/h
 
       """
   })
@@ -96,6 +141,8 @@ test "a campaign that can't be read is refused" with scenarios {
 test "a span or a region that doesn't exist is refused" with scenarios {
   with_tool(() => {
     expect run_command("c.json --from '46 Thaw 1492'") == refused("--from: Thaw has 45 days")
+    expect run_command("c.json --from '2 Lantern Feast 1492'")
+      == refused("--from: Lantern Feast has 1 day")
     expect run_command("c.json --to '1 May 1492'")
       == refused("--to: the calendar has no month named May")
     expect run_command("c.json --from 50 --to 49")
@@ -188,6 +235,25 @@ test "days outside a journey are left out of the span" with scenarios {
     expect day_numbers("-j company -n 10") == whole[..10]
     expect day_numbers("-j company -n {each(11, 12, Int.max_value())}") == whole
     expect day_numbers("-j company --from -1000000000") == whole
+  })
+}
+
+test "-n may pass the last day number with a journey, but not without one" with scenarios {
+  with_tool(() => {
+    expect run_command("c.json -j Company --from 57 -n 2000000000").stdout == """
+      The Sundered Coast, seed 20
+
+      12 Thaw 1492 (day 57)
+        Company   -6.7°C  overcast  95%  light snow 1.8 cm   breeze NW 12 km/h
+          Elder Vale to Crow Pass, 2.2 to go
+
+      13 Thaw 1492 (day 58)
+        Company   -8.6°C  overcast  90%  light snow 0.8 cm   breeze NW 13 km/h
+          arrived at Crow Pass
+
+      """
+    expect run_command("c.json --from 57 -n 2000000000")
+      == refused("the span is too long: day numbers run from -1,000,000,000 to 1,000,000,000")
   })
 }
 
@@ -372,6 +438,32 @@ test "a party keeps within the limit of a region that's off its road" with scena
         Floe     -4.1°C  fair      24%  dry                 breeze W 3 km/h
         Horn     -4.0°C  fair      48%  dry                 breeze NW 10 km/h
         Palms     1.0°C  cloudy    63%  dry                 breeze NW 15 km/h
+
+      """
+  })
+}
+
+test "a party doesn't take on the climate of a region that it crosses without a stop"
+    with scenarios {
+  with_tool(() => {
+    write_file("road.json", dry_road)
+    expect run_command("road.json -j Caravan -r Oasis").stdout == """
+      Dry Road, seed 20
+
+      6 Highsun 1492 (day 187)
+        Caravan   40.1°C  fair      21%  dry                 breeze S 20 km/h
+          West to East, 200.0 to go
+        Oasis     29.8°C  cloudy    78%  dry                 breeze SW 10 km/h
+
+      7 Highsun 1492 (day 188)
+        Caravan   30.5°C  fair      41%  dry                 breeze S 21 km/h
+          West to East, 100.0 to go
+        Oasis     30.5°C  overcast 100%  heavy rain 29.9 mm  breeze S 21 km/h
+
+      8 Highsun 1492 (day 189)
+        Caravan   38.9°C  cloudy    51%  dry                 breeze S 13 km/h
+          arrived at East
+        Oasis     29.0°C  overcast 100%  heavy rain 42.8 mm  breeze N 4 km/h
 
       """
   })
@@ -602,12 +694,23 @@ test "snow just below freezing is at 31°F, and a dry day as cold is at 32°F" w
   with_tool(() => {
     snowy = "--from 94 -r Gullhaven"
     expect only_row(snowy) == "Gullhaven -0.2°C overcast 100% snow 9.5 cm wind N 47 km/h"
-    expect only_row("{snowy} --imperial")
-      == "Gullhaven 31°F overcast 100% snow 3.7 in wind N 29 mph"
+    expect run_command("c.json -n 1 {snowy} --imperial").stdout == """
+      The Sundered Coast, seed 20
+
+      4 Seedtime 1492 (day 94)
+        Gullhaven     31°F  overcast 100%  snow 3.7 in         wind N 29 mph
+
+      """
 
     dry = "--from 10 -r Gullhaven"
     expect only_row(dry) == "Gullhaven -0.2°C cloudy 63% dry breeze NE 5 km/h"
-    expect only_row("{dry} --imperial") == "Gullhaven 32°F cloudy 63% dry breeze NE 3 mph"
+    expect run_command("c.json -n 1 {dry} --imperial").stdout == """
+      The Sundered Coast, seed 20
+
+      10 Deepwinter 1492 (day 10)
+        Gullhaven     32°F  cloudy    63%  dry                 breeze NE 3 mph
+
+      """
   })
 }
 
