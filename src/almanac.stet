@@ -5,7 +5,8 @@ import ./campaign { Campaign }
 import ./fronts { Compass }
 import ./imperial
 import ./march { March, Morning }
-import ./weather { Depth, Percent, Precipitation, Speed, Weather, gale_speed, heavy_depth }
+import ./scales { intensity }
+import ./weather { Precipitation, Speed, Weather }
 
 pub type Units = metric | imperial
 
@@ -122,17 +123,10 @@ fn describe(weather: Weather, units: Units) -> Text {
     :imperial => ("{imperial.temperature(weather)}", 'F')
   }
 
-  cloud = cloud_word(weather.cloud).pad_end(8) + "{weather.cloud}%".pad_start(5)
+  cloud = scales.cloud_word(weather.cloud).pad_end(8) + "{weather.cloud}%".pad_start(5)
   precipitation = precipitation_text(weather.precipitation, units).pad_end(19)
   wind = wind_text(weather.wind_speed, weather.wind_from, units)
   "{degrees.pad_start(6)}°{scale}  {cloud}  {precipitation} {wind}"
-}
-
-table cloud_word(cloud: Percent) -> Str {
-  0..=19  => "clear"
-  20..=49 => "fair"
-  50..=84 => "cloudy"
-  else    => "overcast"
 }
 
 fn precipitation_text(precipitation: Precipitation, units: Units) -> Text {
@@ -146,33 +140,19 @@ fn precipitation_text(precipitation: Precipitation, units: Units) -> Text {
 
   match (precipitation, units) {
     (:dry, _) => "dry"
-    (:rain(depth), :metric) => "{rain_word(depth)} {depth} mm"
-    (:rain(depth), :imperial) => "{rain_word(depth)} {imperial.rain(depth)} in"
-    (:snow(depth), :metric) => "{snow_word(depth)} {depth} cm"
-    (:snow(depth), :imperial) => "{snow_word(depth)} {imperial.snow(depth)} in"
+    (:rain(depth), :metric) => "{intensity(depth).rain_word} {depth} mm"
+    (:rain(depth), :imperial) => "{intensity(depth).rain_word} {imperial.rain(depth)} in"
+    (:snow(depth), :metric) => "{intensity(depth).snow_word} {depth} cm"
+    (:snow(depth), :imperial) => "{intensity(depth).snow_word} {imperial.snow(depth)} in"
   }
 }
 
-fn rain_word(depth: Depth) -> Str {
-  if depth < 2 { "drizzle" } else if depth < heavy_depth { "rain" } else { "heavy rain" }
-}
-
-fn snow_word(depth: Depth) -> Str {
-  if depth < 2 { "light snow" } else if depth < heavy_depth { "snow" } else { "heavy snow" }
-}
-
-// A gale and a storm begin where they do on the Beaufort scale.
 fn wind_text(speed: Speed, from: Compass, units: Units) -> Text {
-  word = match speed {
-    0 | 1 => return "calm"
-    2..=28 => "breeze"
-    29..=88 => if speed < gale_speed { "wind" } else { "gale" }
-    else => "storm"
-  }
-
+  force = scales.wind_force(speed)
+  if force is :calm { return force.name }
   match units {
-    :metric => "{word} {from.label} {speed} km/h"
-    :imperial => "{word} {from.label} {imperial.miles_an_hour(speed)} mph"
+    :metric => "{force.name} {from.label} {speed} km/h"
+    :imperial => "{force.name} {from.label} {imperial.miles_an_hour(speed)} mph"
   }
 }
 

@@ -142,33 +142,16 @@ test "the columns line up in any climate, all year round" (seed: u64) {
   }
 }
 
-test "the words for precipitation and wind" {
-  expect precipitation_text(:rain(1.9), :metric) == "drizzle 1.9 mm"
-  expect precipitation_text(:rain(15), :metric) == "heavy rain 15.0 mm"
-  expect precipitation_text(:snow(1.9), :metric) == "light snow 1.9 cm"
-  expect precipitation_text(:snow(2), :metric) == "snow 2.0 cm"
-  expect wind_text(1, :north, :metric) == "calm"
-  expect wind_text(62, :northeast, :metric) == "gale NE 62 km/h"
-  expect wind_text(89, :south, :metric) == "storm S 89 km/h"
-}
-
-test cloud_word {
-  0   => "clear"
-  19  => "clear"
-  20  => "fair"
-  49  => "fair"
-  50  => "cloudy"
-  84  => "cloudy"
-  85  => "overcast"
-  100 => "overcast"
-}
-
 test precipitation_text {
   :dry, :metric          => "dry"
   :rain(0.1), :metric    => "drizzle 0.1 mm"
+  :rain(1.9), :metric    => "drizzle 1.9 mm"
   :rain(2), :metric      => "rain 2.0 mm"
   :rain(14.9), :metric   => "rain 14.9 mm"
+  :rain(15), :metric     => "heavy rain 15.0 mm"
   :snow(0.1), :metric    => "light snow 0.1 cm"
+  :snow(1.9), :metric    => "light snow 1.9 cm"
+  :snow(2), :metric      => "snow 2.0 cm"
   :snow(14.9), :metric   => "snow 14.9 cm"
   :snow(15), :metric     => "heavy snow 15.0 cm"
   :dry, :imperial        => "dry"
@@ -185,11 +168,14 @@ test precipitation_text {
 
 test wind_text {
   0, :north, :metric        => "calm"
+  1, :north, :metric        => "calm"
   2, :north, :metric        => "breeze N 2 km/h"
   28, :east, :metric        => "breeze E 28 km/h"
   29, :southeast, :metric   => "wind SE 29 km/h"
   61, :southwest, :metric   => "wind SW 61 km/h"
+  62, :northeast, :metric   => "gale NE 62 km/h"
   88, :west, :metric        => "gale W 88 km/h"
+  89, :south, :metric       => "storm S 89 km/h"
   200, :northwest, :metric  => "storm NW 200 km/h"
   1, :north, :imperial      => "calm"
   2, :north, :imperial      => "breeze N 1 mph"

@@ -5,6 +5,7 @@ import ./climate { Normals, Terrain }
 import ./fronts { Air, Compass, Sky }
 import ./gradient { Celsius }
 import ./journey { Journeys, Place }
+import ./scales
 
 // Rain is in millimetres. Snow is in centimetres, each of which melts to about a millimetre.
 pub type Depth = Decimal(1)
@@ -22,13 +23,10 @@ pub type Weather {
   claim if @precipitation is :snow(_) { @temperature < 0 }
   claim if @precipitation is :rain(_) { @temperature >= 0 }
 
-pub const heavy_depth: Depth = 15
-pub const gale_speed = 62
-
 // Heavy rain, heavy snow, a gale or a storm.
 pub fn Weather.is_harsh(self) -> Bool {
-  (@precipitation is :rain(depth) | :snow(depth) and depth >= heavy_depth)
-    or @wind_speed >= gale_speed
+  (@precipitation is :rain(depth) | :snow(depth) and scales.intensity(depth) is :heavy)
+    or scales.wind_force(@wind_speed) is :gale | :storm
 }
 
 // Returns the weather of each of the campaign's regions, in their order. It always works out the
