@@ -2,13 +2,9 @@
 import unicode
 import ./calendar { Calendar, Day }
 import ./campaign { Campaign }
-import ./fronts { Compass }
-import ./imperial
+import ./description { Units, describe }
 import ./march { March, Morning }
-import ./scales { intensity }
-import ./weather { Precipitation, Speed, Weather }
-
-pub type Units = metric | imperial
+import ./weather { Weather }
 
 pub type Almanac {
   campaign: Campaign,
@@ -107,88 +103,4 @@ fn heading(dates: Calendar, day: Day) -> Text { "\n{dates.date_text(day)} (day {
 
 spec fn row(name: Str, name_width: Int, weather: Weather, units: Units) -> [u8] {
   "  {unicode.pad_end(name, name_width)} {describe(weather, units)}\n".bytes
-}
-
-fn describe(weather: Weather, units: Units) -> Text {
-  claim result.starts_with(match units {
-    :metric => "{weather.temperature.text().pad_start(6)}°C"
-    :imperial => "{"{imperial.temperature(weather)}".pad_start(6)}°F"
-  })
-
-  claim if result.contains("snow") { weather.temperature < 0 }
-  claim if result.contains("snow") { imperial.temperature(weather) < 32 }
-
-  (degrees, scale) = match units {
-    :metric => (weather.temperature.text(), 'C')
-    :imperial => ("{imperial.temperature(weather)}", 'F')
-  }
-
-  cloud = scales.cloud_word(weather.cloud).pad_end(8) + "{weather.cloud}%".pad_start(5)
-  precipitation = precipitation_text(weather.precipitation, units).pad_end(19)
-  wind = wind_text(weather.wind_speed, weather.wind_from, units)
-  "{degrees.pad_start(6)}°{scale}  {cloud}  {precipitation} {wind}"
-}
-
-fn precipitation_text(precipitation: Precipitation, units: Units) -> Text {
-  claim result.contains("snow") == (precipitation is :snow(_)) by {
-    prove if precipitation is :snow(depth) {
-      result.starts_with("snow")
-        or result.starts_with("light snow")
-        or result.starts_with("heavy snow")
-    }
-  }
-
-  match (precipitation, units) {
-    (:dry, _) => "dry"
-    (:rain(depth), :metric) => "{intensity(depth).rain_word} {depth} mm"
-    (:rain(depth), :imperial) => "{intensity(depth).rain_word} {imperial.rain(depth)} in"
-    (:snow(depth), :metric) => "{intensity(depth).snow_word} {depth} cm"
-    (:snow(depth), :imperial) => "{intensity(depth).snow_word} {imperial.snow(depth)} in"
-  }
-}
-
-fn wind_text(speed: Speed, from: Compass, units: Units) -> Text {
-  force = scales.wind_force(speed)
-  if force is :calm { return force.name }
-  match units {
-    :metric => "{force.name} {from.label} {speed} km/h"
-    :imperial => "{force.name} {from.label} {imperial.miles_an_hour(speed)} mph"
-  }
-}
-
-pub proof fn harsh_weather_is_what_the_words_say(weather: Weather, units: Units) {
-  claim weather.is_harsh()
-    == (precipitation_text(weather.precipitation, units).starts_with("heavy")
-      or wind_text(weather.wind_speed, weather.wind_from, units).starts_with("gale")
-      or wind_text(weather.wind_speed, weather.wind_from, units).starts_with("storm"))
-}
-
-pub proof fn units_change_no_word(precipitation: Precipitation, speed: Speed, from: Compass) {
-  claim same_precipitation_words(
-    precipitation_text(precipitation, :metric),
-    precipitation_text(precipitation, :imperial),
-  )
-  claim same_wind_word(wind_text(speed, from, :metric), wind_text(speed, from, :imperial))
-}
-
-spec fn same_precipitation_words(a: Str, b: Str) -> Bool {
-  (a == "dry" and b == "dry")
-    or both_start(a, b, "drizzle ")
-    or both_start(a, b, "rain ")
-    or both_start(a, b, "heavy rain ")
-    or both_start(a, b, "light snow ")
-    or both_start(a, b, "snow ")
-    or both_start(a, b, "heavy snow ")
-}
-
-spec fn same_wind_word(a: Str, b: Str) -> Bool {
-  (a == "calm" and b == "calm")
-    or both_start(a, b, "breeze ")
-    or both_start(a, b, "wind ")
-    or both_start(a, b, "gale ")
-    or both_start(a, b, "storm ")
-}
-
-spec fn both_start(a: Str, b: Str, words: Str) -> Bool {
-  a.starts_with(words) and b.starts_with(words)
 }

@@ -3,9 +3,10 @@ import cli
 import io
 import system
 import user
-import ./almanac { Almanac, Units }
+import ./almanac { Almanac }
 import ./calendar { Calendar, Day }
 import ./campaign { Campaign }
+import ./description { Units }
 import ./march { March }
 
 const default_days = 7
