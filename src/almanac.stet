@@ -4,6 +4,7 @@ import ./calendar { Calendar, Day }
 import ./campaign { Campaign }
 import ./description { Units, describe }
 import ./march { March, Morning }
+import ./selection
 import ./weather { Weather }
 
 pub type Almanac {
@@ -15,10 +16,7 @@ pub type Almanac {
 }
   claim every i in @shown { 0 <= i < @campaign.regions.size }
 
-pub data UnknownRegion { name: Text }
-
-// Shows the named regions once each, in the order given, after any party. With no party and no
-// names, it shows them all.
+// Each day shows any party, and then the regions that `selection.regions` chooses.
 pub fn Almanac.new(
   take campaign: Campaign,
   region_names: [Text],
@@ -30,12 +28,7 @@ pub fn Almanac.new(
   claim if succeeds { result.party == old party }
   claim if succeeds { result.units == units }
 
-  var shown = List<Int>()
-  for name in region_names {
-    shown.push_unique(campaign.find_region(name) else fail UnknownRegion { name })
-  }
-
-  if shown.is_empty() and party is none { shown = List.filled_by(campaign.regions.size, i => i) }
+  shown = selection.regions(campaign, region_names, has_party: party is not none)
   var widths = shown.map(i => unicode.display_width(campaign.regions[i].name))
   if party is some(march) { widths.push(unicode.display_width(march.name)) }
   name_width = widths.max() else panic("a campaign has a region")

@@ -59,8 +59,10 @@ test "a seed gives the long almanacs that it always gave" {
 }
 
 test "a region that isn't in the campaign is refused" {
-  expect Almanac(sundered_coast(), ["Gullhaven", "Atlantis"]) fails UnknownRegion {
+  expect Almanac(sundered_coast(), ["Gullhaven", "Atlantis"]) fails selection.UnknownName {
+    kind: :region,
     name: "Atlantis",
+    ..,
   }
 }
 

@@ -8,6 +8,7 @@ import ./calendar { Calendar, Day }
 import ./campaign { Campaign }
 import ./description { Units }
 import ./march { March }
+import ./selection
 
 const default_days = 7
 
@@ -43,16 +44,7 @@ fn read_campaign(file: cli.File) -> Campaign {
 }
 
 fn follow(world: Campaign, name: Str) -> March {
-  journey = world.find_journey(name) else {
-    known = if world.journeys.is_empty() {
-      "none"
-    } else {
-      world.journeys.map(each => each.name).join(", ")
-    }
-
-    fail Failure.bad_input("no journey is named {name}. The campaign has {known}")
-  }
-
+  journey = selection.named_journey(world, name) catch e { fail Failure.bad_input("{e}") }
   March(world, journey) catch e { fail Failure.bad_input("journey {journey.name} {e}") }
 }
 
@@ -113,10 +105,7 @@ fn run(options: Options) {
   }
 
   units: Units = if options.imperial { :imperial } else { :metric }
-  book = Almanac(world, options.regions, party, units) catch unknown {
-    known = world.regions.map(region => region.name).join(", ")
-    fail Failure.bad_input("no region is named {unknown.name}. The campaign has {known}")
-  }
+  book = Almanac(world, options.regions, party, units) catch e { fail Failure.bad_input("{e}") }
 
   // This prints straight to standard output unless that is a terminal.
   user.any_pager(add => book.write(first, last, add)) catch e {
