@@ -2,6 +2,7 @@ import codec
 import sha256
 import ./campaign { Region }
 import ./climate { Band }
+import ./helpers { unpadded }
 import ./journey
 import ./sample { sundered_coast }
 
@@ -104,8 +105,6 @@ test "any choice of regions and days shows rows of the whole almanac, once each 
   expect text.lines().map(unpadded) == expected.map(unpadded)
 }
 
-fn unpadded(line: Str) -> Text { line.words().list().join(" ") }
-
 test "names are padded by their width on the screen" {
   text = printed(Almanac(campaign.parse(patchwork_source), ["高山", "TAÏGA"]), 1, 1)
   expect text.contains("\n  高山     2.1°C") and text.contains("\n  Taïga    8.0°C")
@@ -149,21 +148,21 @@ test "a party's place and weather don't depend on what else is shown" (
   picks: List<u8>,
   days_in: u8,
 ) {
-  coast = Campaign { ..sundered_coast(), seed, max_degrees_per_unit: 0.02 }
-  march = March(coast, coast.journeys[0])
-  whole = printed(Almanac(coast, [], march), march.start, march.arrival())
+  world = Campaign { ..sundered_coast(), seed, max_degrees_per_unit: 0.02 }
+  march = March(world, world.journeys[0])
+  whole = printed(Almanac(world, [], march), march.start, march.arrival())
 
   // After the title, each day has a blank line, a heading and the party's two lines.
   elapsed = Int(days_in) % march.mornings.size
   day = march.start + elapsed
-  part = printed(Almanac(coast, picks.map(pick => coast.regions[pick % 8].name), march), day, day)
+  part = printed(Almanac(world, picks.map(pick => world.regions[pick % 8].name), march), day, day)
   expect part.lines()[1..5].map(unpadded) == whole.lines()[1 + 4 * elapsed..][..4].map(unpadded)
 }
 
 test "a region's row is padded to a party's longer name" {
-  coast = sundered_coast()
-  march = March(coast, journey.Journey { ..coast.journeys[0], name: "高山 Expedition" })
-  lines = printed(Almanac(coast, ["Wolfpine"], march), 48, 48).lines()
+  world = sundered_coast()
+  march = March(world, journey.Journey { ..world.journeys[0], name: "高山 Expedition" })
+  lines = printed(Almanac(world, ["Wolfpine"], march), 48, 48).lines()
   expect lines[3].starts_with("  高山 Expedition    8.7°C")
   expect columns_of(lines[5]) == columns_of(lines[3])
 }

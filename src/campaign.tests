@@ -1,14 +1,10 @@
+import ./helpers { refusal }
+
 const smallest = `
   {"name": "Tiny", "seed": 1, "max_degrees_per_unit": 0.1,
   "calendar": {"months": [{"name": "Sun", "days": 5}, {"name": "Ice", "days": 7}]},
   "regions": [{"name": "Ash", "x": 0, "y": 1.5, "band": "arid"}]}
   `
-
-// Returns why the smallest campaign is refused once `part` has been replaced.
-fn refusal(part: Str, replacement: Str) -> Text {
-  _ = parse(smallest.replace(part, replacement)) catch e { return "{e}" }
-  "accepted"
-}
 
 test "what's left out takes its default" {
   tiny = parse(smallest)
@@ -27,39 +23,45 @@ test "months and regions are found in any case" {
 }
 
 test "a mistake in the calendar is refused" {
-  expect refusal(`"days": 5`, `"days": 0`) == `"calendar.months[0].days": must be 1 to 1000000`
-  expect refusal(`"Ice"`, `"sun"`) == `"calendar.months": can't have two months with the same name`
-  expect refusal(`{"name": "Sun", "days": 5}, {"name": "Ice", "days": 7}`, "")
+  expect refusal(smallest.replace(`"days": 5`, `"days": 0`))
+    == `"calendar.months[0].days": must be 1 to 1000000`
+  expect refusal(smallest.replace(`"Ice"`, `"sun"`))
+    == `"calendar.months": can't have two months with the same name`
+  expect refusal(smallest.replace(`{"name": "Sun", "days": 5}, {"name": "Ice", "days": 7}`, ""))
     == `"calendar.months": needs at least one month`
-  expect refusal(`"seed"`, `"coldest_month": "Mud", "seed"`)
+  expect refusal(smallest.replace(`"seed"`, `"coldest_month": "Mud", "seed"`))
     == `coldest_month has to be one of the calendar's months`
 }
 
 test "a mistake in a region is refused" {
-  expect refusal(`"arid"`, `"soggy"`)
+  expect refusal(smallest.replace(`"arid"`, `"soggy"`))
     == `"regions[0].band": must be polar, subarctic, temperate, mediterranean, arid or tropical`
-  expect refusal(`"x": 0`, `"x": 1000001`) == `"regions[0].x": must be -1000000 to 1000000`
-  expect refusal(`"x": 0`, `"x": 0.0001`)
+  expect refusal(smallest.replace(`"x": 0`, `"x": 1000001`))
+    == `"regions[0].x": must be -1000000 to 1000000`
+  expect refusal(smallest.replace(`"x": 0`, `"x": 0.0001`))
     == `"regions[0].x": must have at most 3 digits after the point`
-  expect refusal(`"x": 0`, `"x": 0, "coast": 1.5`)
+  expect refusal(smallest.replace(`"x": 0`, `"x": 0, "coast": 1.5`))
     == `"regions[0].coast": must be 0 (inland) to 1 (open sea)`
-  expect refusal(`"x": 0`, `"x": 0, "elevation": "NaN"`)
+  expect refusal(smallest.replace(`"x": 0`, `"x": 0, "elevation": "NaN"`))
     == `"regions[0].elevation": must be -10000 to 20000 metres`
-  expect refusal(`"x": 0`, `"x": 0, "elevaton": 9`)
+  expect refusal(smallest.replace(`"x": 0`, `"x": 0, "elevaton": 9`))
     == `"regions[0]": line 3: elevaton isn't allowed here. Did you mean elevation?`
-  expect refusal(`"Ash"`, `"A\nsh"`) == `"regions[0].name": can't hold a control character`
-  expect refusal(`"arid"}`, `"arid"}, {"name": "ASH", "x": 9, "y": 9, "band": "arid"}`)
-    == `"regions": can't have two regions with the same name`
-  expect refusal(`{"name": "Ash", "x": 0, "y": 1.5, "band": "arid"}`, "")
+  expect refusal(smallest.replace(`"Ash"`, `"A\nsh"`))
+    == `"regions[0].name": can't hold a control character`
+  expect refusal(
+    smallest.replace(`"arid"}`, `"arid"}, {"name": "ASH", "x": 9, "y": 9, "band": "arid"}`)
+  ) == `"regions": can't have two regions with the same name`
+  expect refusal(smallest.replace(`{"name": "Ash", "x": 0, "y": 1.5, "band": "arid"}`, ""))
     == `"regions": needs at least one region`
 }
 
 test "a mistake in the limit or the fronts is refused" {
-  expect refusal("0.1", "-0.1") == `"max_degrees_per_unit": must be 0 to 100`
-  expect refusal(`"max_degrees_per_unit": 0.1,`, "") == `"max_degrees_per_unit": is needed`
-  expect refusal(`"seed"`, `"fronts": {"width": 0}, "seed"`)
+  expect refusal(smallest.replace("0.1", "-0.1")) == `"max_degrees_per_unit": must be 0 to 100`
+  expect refusal(smallest.replace(`"max_degrees_per_unit": 0.1,`, ""))
+    == `"max_degrees_per_unit": is needed`
+  expect refusal(smallest.replace(`"seed"`, `"fronts": {"width": 0}, "seed"`))
     == `"fronts.width": must be 0.001 to 1000000000`
-  expect refusal(`"seed"`, `"fronts": {"days_apart": 0}, "seed"`)
+  expect refusal(smallest.replace(`"seed"`, `"fronts": {"days_apart": 0}, "seed"`))
     == `"fronts.days_apart": must be 0.1 to 1000000000`
 }
 
@@ -99,12 +101,11 @@ test "each range includes its ends, and nothing past them" {
     ("days_apart", "0.09", "0.1", "1000000000", "1000000001"),
   )
   expect parse(with_field(field, each(lowest, highest))) succeeds
-  expect refusal(smallest, with_field(field, each(too_low, too_high)))
-    .contains("{field}\": must be")
+  expect refusal(with_field(field, each(too_low, too_high))).contains("{field}\": must be")
 }
 
 test "a limit is read exactly, or else refused" {
   expect parse(with_field("max_degrees_per_unit", "0.000001")).max_degrees_per_unit.units == 1
-  expect refusal("0.1", "0.0000001")
+  expect refusal(smallest.replace("0.1", "0.0000001"))
     == `"max_degrees_per_unit": must have at most 6 digits after the point`
 }

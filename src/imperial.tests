@@ -43,10 +43,10 @@ test miles_an_hour {
 }
 
 test "only snow that would show at 32 °F is moved from the nearest degree" {
-  coast = sundered_coast()
+  world = sundered_coast()
   var moved = Set<Celsius>()
   for day in 1..=3610 {
-    for here in weather.of_day(coast, day) {
+    for here in weather.of_day(world, day) {
       if here.precipitation is :snow(_) { expect temperature(here) < 32 }
       if temperature(here) != fahrenheit(here.temperature) {
         expect here.precipitation is :snow(_) and temperature(here) == 31

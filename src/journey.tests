@@ -1,3 +1,5 @@
+import ./helpers { refusal }
+
 const template = `
   {"name": "Tiny", "seed": 1, "max_degrees_per_unit": 0.1,
   "calendar": {"months": [{"name": "Sun", "days": 5}, {"name": "Ice", "days": 7}]},
@@ -9,12 +11,6 @@ const template = `
   "journeys": [{"name": "Trek", "start": "2 Ice 1", "stops": [
     {"region": "Ash", "pace": 12.5}, {"region": "birch", "rest": 2}, {"region": "Cedar"}]}]}
   `
-
-// Returns why the campaign is refused once `part` has been replaced.
-fn refusal(part: Str, replacement: Str) -> Text {
-  _ = campaign.parse(template.replace(part, replacement)) catch e { return "{e}" }
-  "accepted"
-}
 
 fn route_with(part: Str, replacement: Str) -> Route {
   world = campaign.parse(template.replace(part, replacement))
@@ -39,46 +35,48 @@ test "a march halts at a stop with a rest or a pace, and at the last" {
 }
 
 test "a journey may come back to a stop, or have a region's name" {
-  expect refusal(`"region": "Cedar"`, `"region": "Ash"`) == "accepted"
-  expect refusal("Trek", "Ash") == "accepted"
+  expect refusal(template.replace(`"region": "Cedar"`, `"region": "Ash"`)) == "accepted"
+  expect refusal(template.replace("Trek", "Ash")) == "accepted"
 }
 
 test "the start is a day number or a date, as text" {
   expect route_with("2 Ice 1", "-3").start == -3
-  expect refusal("2 Ice 1", "8 Ice 1") == "journey Trek: start: Ice has 7 days"
-  expect refusal("2 Ice 1", "1000000001").starts_with("journey Trek: start: day numbers run from")
-  expect refusal(`"2 Ice 1"`, "7").starts_with(`"journeys[0].start": `)
+  expect refusal(template.replace("2 Ice 1", "8 Ice 1")) == "journey Trek: start: Ice has 7 days"
+  expect refusal(template.replace("2 Ice 1", "1000000001"))
+    .starts_with("journey Trek: start: day numbers run from")
+  expect refusal(template.replace(`"2 Ice 1"`, "7")).starts_with(`"journeys[0].start": `)
 }
 
 test "every unknown region is named, once" {
-  expect refusal("birch", "Oz") == "journey Trek: no region is named Oz"
-  expect refusal(`"birch"`, `"Oz"}, {"region": "Mu"}, {"region": "Oz"`)
+  expect refusal(template.replace("birch", "Oz")) == "journey Trek: no region is named Oz"
+  expect refusal(template.replace(`"birch"`, `"Oz"}, {"region": "Mu"}, {"region": "Oz"`))
     == "journey Trek: no region is named Oz or Mu"
 }
 
 test "two stops in a row can't be at the same place, even in different regions" {
   next = each("ash", "Ash Heights")
-  expect refusal("birch", next)
+  expect refusal(template.replace("birch", next))
     == "journey Trek: Ash and the next stop, {next}, are at the same place"
 }
 
 test "a mistake in the stops is refused" {
-  expect refusal(`, {"region": "birch", "rest": 2}, {"region": "Cedar"}`, "")
+  expect refusal(template.replace(`, {"region": "birch", "rest": 2}, {"region": "Cedar"}`, ""))
     == `"journeys[0].stops": needs at least two stops`
-  expect refusal(`"pace": 12.5`, `"rest": 1`)
+  expect refusal(template.replace(`"pace": 12.5`, `"rest": 1`))
     == `"journeys[0].stops": needs a pace at the first stop`
-  expect refusal(`"Cedar"}`, each(`"Cedar", "pace": 1}`, `"Cedar", "rest": 1}`))
+  expect refusal(template.replace(`"Cedar"}`, each(`"Cedar", "pace": 1}`, `"Cedar", "rest": 1}`)))
     == `"journeys[0].stops": can't have a pace or a rest at the last stop`
-  expect refusal(`"rest"`, `"rests"`).contains("rests isn't allowed here")
+  expect refusal(template.replace(`"rest"`, `"rests"`)).contains("rests isn't allowed here")
 }
 
 test "a pace and a rest include the ends of their ranges, and nothing past them" {
-  expect refusal("12.5", each("0.1", "1000000")) == "accepted"
-  expect refusal("12.5", each("0", "1000000.1"))
+  expect refusal(template.replace("12.5", each("0.1", "1000000"))) == "accepted"
+  expect refusal(template.replace("12.5", each("0", "1000000.1")))
     == `"journeys[0].stops[0].pace": must be 0.1 to 1000000`
-  expect refusal("12.5", "12.55").starts_with(`"journeys[0].stops[0].pace": must have at most 1`)
-  expect refusal(`"rest": 2`, "\"rest\": {each(1, 10_000)}") == "accepted"
-  expect refusal(`"rest": 2`, "\"rest\": {each("0", "10001", "1.5")}")
+  expect refusal(template.replace("12.5", "12.55"))
+    .starts_with(`"journeys[0].stops[0].pace": must have at most 1`)
+  expect refusal(template.replace(`"rest": 2`, "\"rest\": {each(1, 10_000)}")) == "accepted"
+  expect refusal(template.replace(`"rest": 2`, "\"rest\": {each("0", "10001", "1.5")}"))
     .starts_with(`"journeys[0].stops[1].rest": must be`)
 }
 
@@ -86,7 +84,7 @@ test "a pace and a rest include the ends of their ranges, and nothing past them"
 fn refusal_of_second(name: Str, region: Str) -> Text {
   second =
     `{"name": "NAME", "start": "1", "stops": [{"region": "Ash", "pace": 1}, {"region": "TO"}]}`
-  refusal("]}]}", "]}, {second.replace("NAME", name).replace("TO", region)}]}")
+  refusal(template.replace("]}]}", "]}, {second.replace("NAME", name).replace("TO", region)}]}"))
 }
 
 test "every journey is checked, and is named as a region is" {

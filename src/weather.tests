@@ -8,11 +8,11 @@ const year_length = 361
 
 // Ten years of one region's weather, on the days of the year in the given range.
 fn history(name: Str, first: Int = 1, last: Int = year_length) -> List<Weather> {
-  coast = sundered_coast()
-  region = coast.find_region(name) else panic("the example has that region")
+  world = sundered_coast()
+  region = world.find_region(name) else panic("the example has that region")
   var days = List<Weather>()
   for year in 0..10 {
-    for day in first..=last { days.push(of_day(coast, year * year_length + day)[region]) }
+    for day in first..=last { days.push(of_day(world, year * year_length + day)[region]) }
   }
 
   days
@@ -55,9 +55,9 @@ test "a storm brings rain at exactly freezing, and snow just below" {
 }
 
 test "another seed, or another year, has other weather" {
-  coast = sundered_coast()
-  expect of_day(coast, 1) != of_day(Campaign { ..coast, seed: coast.seed + 1 }, 1)
-  expect of_day(coast, 1) != of_day(coast, 1 + year_length)
+  world = sundered_coast()
+  expect of_day(world, 1) != of_day(Campaign { ..world, seed: world.seed + 1 }, 1)
+  expect of_day(world, 1) != of_day(world, 1 + year_length)
 }
 
 test "any campaign has sensible weather on any day" (any_campaign: Campaign, day: Day) {
@@ -134,9 +134,9 @@ test "every band has the winter and the summer that its name promises" {
 }
 
 test "the first year only relabels the years" (first_year: calendar.FirstYear, day: Day) {
-  coast = sundered_coast()
-  relabeled = Campaign { ..coast, calendar: Calendar { ..coast.calendar, first_year } }
-  expect of_day(relabeled, day) == of_day(coast, day)
+  world = sundered_coast()
+  relabeled = Campaign { ..world, calendar: Calendar { ..world.calendar, first_year } }
+  expect of_day(relabeled, day) == of_day(world, day)
 }
 
 test "there's weather at the far end of every range" {
@@ -163,10 +163,10 @@ fn place_between(world: Campaign, from: Size, to: Size, percent: Percent) -> Pla
 }
 
 test "a party at a stop has that region's weather, even where the limit moved it" (day: Day) {
-  coast = Campaign { ..sundered_coast(), max_degrees_per_unit: each(0, 0.01, 0.15) }
-  everywhere = of_day(coast, day)
-  expect of_party(coast, place_between(coast, 2, 7, 0), day, everywhere) == everywhere[2]
-  expect of_party(coast, place_between(coast, 2, 7, 100), day, everywhere) == everywhere[7]
+  world = Campaign { ..sundered_coast(), max_degrees_per_unit: each(0, 0.01, 0.15) }
+  everywhere = of_day(world, day)
+  expect of_party(world, place_between(world, 2, 7, 0), day, everywhere) == everywhere[2]
+  expect of_party(world, place_between(world, 2, 7, 100), day, everywhere) == everywhere[7]
 }
 
 // Up to three kilometres, a climate is linear in the elevation.

@@ -1,11 +1,12 @@
 // Showing the weather with --imperial.
 import server/scenarios { run_command, write_file }
+import ../helpers { unpadded }
 import ../main { with_tool }
 
 const far_ends: [u8] = embed "../pinned/far-ends.json"
 
 fn only_row(arguments: Str) -> Text {
-  run_command("c.json -n 1 {arguments}").stdout.lines()[3].words().list().join(" ")
+  unpadded(run_command("c.json -n 1 {arguments}").stdout.lines()[3])
 }
 
 test "--imperial shows Fahrenheit, inches and miles an hour" with scenarios {
