@@ -11,7 +11,8 @@ import subprocess
 from collections import Counter
 from fractions import Fraction
 
-BANDS = ["polar", "subarctic", "temperate", "mediterranean", "arid", "tropical"]
+from maps import make_regions
+
 ROW = re.compile(r"  (\w+) +((-?\d+\.\d)°C .*)")
 seen = Counter()
 
@@ -91,6 +92,8 @@ def check(regions, stops, limit, start):
     places = {region["name"]: place_of(region) for region in regions}
     entries = run(campaign, "-j", "Party", *(f"--region={name}" for name in places))
     assert run(campaign, "-j", "Party") == [entry[:3] for entry in entries]
+
+    # The regions' names are as wide as the party's, so that rows match with or without it.
     without_party = run(plain, "--from", str(start), "-n", str(len(entries)))
     assert without_party == [entry[:1] + entry[3:] for entry in entries]
 
@@ -111,19 +114,11 @@ def check(regions, stops, limit, start):
     return len(entries)
 
 
-def make_regions(rng, count, side):
-    """Their names are as wide as the party's, so that rows match with or without it."""
-    return [
-        {
-            "name": f"R{i:04}",
-            "x": x / 1000,
-            "y": rng.randint(-side, side) / 1000,
-            "elevation": rng.randint(0, 4000),
-            "coast": rng.random(),
-            "band": rng.choice(BANDS),
-        }
-        for i, x in enumerate(rng.sample(range(-side, side), count))
-    ]
+def separate_regions(rng, count, side):
+    """No two are at the same place, so any may follow another as a stop. `side` is in thousandths."""
+    xs = rng.sample(range(-side, side), count)
+    places = ((x / 1000, rng.randint(-side, side) / 1000) for x in xs)
+    return make_regions(rng, places, max_elevation=4000)
 
 
 def make_stops(rng, regions, count, fastest):
@@ -139,11 +134,11 @@ def make_stops(rng, regions, count, fastest):
     return stops
 
 
-# The maps run from a few tenths across to the largest. Sides are in thousandths.
+# The maps run from a few tenths across to the largest.
 rng = random.Random(1)
 sides = [200, 5000, 300_000, 1_000_000_000]
 for side, limit, _ in itertools.product(sides, [0, 0.000013, 0.07, 100], range(5)):
-    regions = make_regions(rng, 6, side)
+    regions = separate_regions(rng, 6, side)
     stops = make_stops(rng, regions, rng.randint(2, 15), fastest=side // 100)
     check(regions, stops, limit, start=rng.randint(-1000, 1000))
 
@@ -155,7 +150,7 @@ ends = [
 crawl = [{"region": "South", "pace": 0.1}, {"region": "North"}]
 assert check(ends, crawl, 0.01, start=1_000_000_000 - 9999) == 10_000
 
-regions = make_regions(rng, 200, 1_000_000)
+regions = separate_regions(rng, 200, 1_000_000)
 check(regions, make_stops(rng, regions, 1000, fastest=1_000_000), 0.05, start=1)
 
 assert all(seen[what] for what in ["heavy rain", "heavy snow", "gale", "storm", "at the limit"]), seen

@@ -8,24 +8,17 @@ import re
 import subprocess
 from fractions import Fraction
 
-BANDS = ["polar", "subarctic", "temperate", "mediterranean", "arid", "tropical"]
+from maps import make_regions
+
 MONTHS = [("Ice", 31), ("Feast of 3 Kings", 1), ("Été", 40), ("Rot", 28)]
 ROW = re.compile(r"  (R\d+) +(-?\d+\.\d)°C (.*)")
 
 
-def make_regions(count, side):
+def scattered_regions(count, side):
+    """Their coordinates are whole numbers, and two may be at the same place."""
     rng = random.Random(count)
-    return [
-        {
-            "name": f"R{i}",
-            "x": rng.randint(-side, side),
-            "y": rng.randint(-side, side),
-            "elevation": rng.randint(0, 3000),
-            "coast": rng.random(),
-            "band": rng.choice(BANDS),
-        }
-        for i in range(count)
-    ]
+    places = ((rng.randint(-side, side), rng.randint(-side, side)) for _ in range(count))
+    return make_regions(rng, places, max_elevation=3000)
 
 
 def tear_off_calendar():
@@ -72,7 +65,7 @@ def check(regions, limit, days):
     return printed
 
 
-long_span = check(make_regions(5, side=100), "0.07", days=40_000)
+long_span = check(scattered_regions(5, side=100), "0.07", days=40_000)
 assert b"snow" in long_span and b"rain" in long_span
-check(make_regions(60, side=30), "0.013", days=300)
-check(make_regions(1000, side=1000), "0.05", days=5)
+check(scattered_regions(60, side=30), "0.013", days=300)
+check(scattered_regions(1000, side=1000), "0.05", days=5)
