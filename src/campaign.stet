@@ -3,7 +3,8 @@ import json { Json }
 import ./calendar { Calendar }
 import ./climate { Band, Elevation, Exposure, Terrain }
 import ./fronts { Fronts }
-import ./gradient { Coordinate, Limit, Point }
+import ./geometry { Coordinate, Point }
+import ./gradient { Limit }
 import ./journey { Journey, Journeys }
 import ./names { Name }
 

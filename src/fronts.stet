@@ -3,7 +3,7 @@ import math { tau }
 import random
 import extra/perlin
 import ./calendar { Day }
-import ./gradient { Point }
+import ./geometry { Point }
 
 // The cases go clockwise. On the map, x grows to the east and y to the north.
 pub table Compass | label: Str {

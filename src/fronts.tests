@@ -16,8 +16,8 @@ test "a storm arrives downwind when it's due, and not upwind" {
   (from, x, y) =
     each((Compass.west, 500, 0), (Compass.north, 0, -500), (Compass.southeast, -354, 354))
   sky = Sky(Fronts { width: 1000.0, days_apart: 6.0, from }, each(1, 2))
-  expect mismatch(sky, Point { x: gradient.Distance(x), y: gradient.Distance(y) }, 3) < 0.15
-  expect mismatch(sky, Point { x: gradient.Distance(-x), y: gradient.Distance(-y) }, 3) > 0.25
+  expect mismatch(sky, Point { x: geometry.Distance(x), y: geometry.Distance(y) }, 3) < 0.15
+  expect mismatch(sky, Point { x: geometry.Distance(-x), y: geometry.Distance(-y) }, 3) > 0.25
 }
 
 test "neighbours share their storms, and far places don't" {

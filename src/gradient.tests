@@ -1,3 +1,5 @@
+import ./geometry { Coordinate, Distance }
+
 fn along_a_road(xs: [Coordinate]) -> List<Point> { xs.map(x => Point { x, y: 0 }) }
 
 test "the gap goes by the straight line, and is rounded down" {
@@ -45,16 +47,6 @@ test "a region gives way to its neighbour's natural temperature, and not its fin
   expect limited([-10, 30, 10], along_a_road([0, 100, 200]), 0.1) == [5, 15, 15]
 }
 
-test "a length is rounded up to a tenth" {
-  origin = Point { x: 0, y: 0 }
-  expect length_between(origin, origin) == 0
-  expect length_between(origin, Point { x: 0.001, y: 0 }) == 0.1
-  expect length_between(origin, Point { x: 30, y: -40 }) == 50
-  expect length_between(origin, Point { x: 50, y: 0.001 }) == 50.1
-  corner = Point { x: 1_000_000, y: 1_000_000 }
-  expect length_between(corner, Point { x: -1_000_000, y: -1_000_000 }) == 2_828_427.2
-}
-
 test "one more point moves only as far as it has to" {
   road = along_a_road([0, 100])
   point = Point { x: 30, y: 0 }
@@ -82,17 +74,4 @@ test "one more point's allowance doesn't overflow across the largest map" {
   corner = Point { x: 1_000_000, y: 1_000_000 }
   expect allowed_gap_rounded_up(100, corner, Point { x: -1_000_000, y: -1_000_000 })
     == 282_842_712.5
-}
-
-test "a point along a line is rounded to a thousandth, with halves going upward" {
-  (a, b) = (Point { x: -0.002, y: 0.002 }, Point { x: -0.001, y: 0.001 })
-  expect along(a, b, 0.5, 1) == Point { x: -0.001, y: 0.002 }
-  expect along(b, a, 0.5, 1) == Point { x: -0.001, y: 0.002 }
-  expect along(a, b, 0.4, 1) == a and along(a, b, 0.6, 1) == b
-}
-
-test "a point along the longest line doesn't overflow" {
-  (a, b) = (Point { x: -1_000_000, y: 1_000_000 }, Point { x: 1_000_000, y: -1_000_000 })
-  expect along(a, b, 1_414_213.6, 2_828_427.2) == Point { x: 0, y: 0 }
-  expect along(a, b, 2_828_427.2, 2_828_427.2) == b
 }

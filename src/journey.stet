@@ -1,7 +1,7 @@
 // A journey as the campaign's file describes it, and the route that it takes over the map.
 import ./calendar { BadDay, Day }
 import ./campaign { Campaign }
-import ./gradient { Length, Point }
+import ./geometry { Length, Point }
 import ./names { Name }
 
 pub type Pace = Length where 0.1 <= it <= 1_000_000  // the distance that's covered in a day
@@ -46,7 +46,7 @@ pub fn Place.stop(self) -> Size? {
 
 pub fn Place.point(self, campaign: Campaign) -> Point {
   (from, to) = (campaign.regions[@leg.from], campaign.regions[@leg.to])
-  gradient.along(from.point(), to.point(), @covered, @leg.length)
+  geometry.along(from.point(), to.point(), @covered, @leg.length)
 }
 
 pub type Fault = bad_start(BadDay) | unknown_regions(List<Text>) | same_place(Text, Text)
@@ -74,7 +74,7 @@ pub fn Journey.route(self, campaign: Campaign) -> Route {
   for i in 0..@stops.size - 1 {
     (stop, next) = (@stops[i], @stops[i + 1])
     (from, to) = (regions[i], regions[i + 1])
-    length = gradient.length_between(campaign.regions[from].point(), campaign.regions[to].point())
+    length = geometry.length_between(campaign.regions[from].point(), campaign.regions[to].point())
     if length == 0 {
       fail BadJourney { name: @name, fault: :same_place(stop.region, next.region) }
     }

@@ -1,7 +1,7 @@
 // Follows a party from its start to its arrival, a day at a time.
 import ./calendar { Day, max_day }
 import ./campaign { Campaign }
-import ./gradient { Length }
+import ./geometry { Length }
 import ./journey { Journey, Place }
 import ./weather
 

@@ -5,7 +5,7 @@ import ./sample { sundered_coast }
 // Regions A to D, along a road through a desert. No weather slows a party there in its first days.
 fn desert() -> Campaign {
   regions = [("A", 0), ("B", 10), ("C", 14), ("D", 40)].map(((name, x)) => {
-    Region { name, x: gradient.Distance(x), y: 0, band: :arid }
+    Region { name, x: geometry.Distance(x), y: 0, band: :arid }
   })
 
   Campaign { ..sundered_coast(), regions, journeys: [] }

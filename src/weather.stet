@@ -3,6 +3,7 @@ import ./calendar { Day }
 import ./campaign { Campaign, Region }
 import ./climate { Normals, Terrain }
 import ./fronts { Air, Compass, Sky }
+import ./geometry { Point }
 import ./gradient { Celsius }
 import ./journey { Journeys, Place }
 import ./scales
@@ -38,8 +39,8 @@ pub fn of_day(campaign: Campaign, day: Day) -> List<Weather> uses nothing {
       gradient.is_allowed(
         result[i].temperature.units - result[j].temperature.units,
         campaign.max_degrees_per_unit,
-        gradient.Point { x: a.x, y: a.y },
-        gradient.Point { x: b.x, y: b.y },
+        Point { x: a.x, y: a.y },
+        Point { x: b.x, y: b.y },
       )
     }
   }
@@ -52,7 +53,7 @@ pub fn of_day(campaign: Campaign, day: Day) -> List<Weather> uses nothing {
         air_at(campaign, region, day),
       )
     ),
-    campaign.regions.map(region => gradient.Point { x: region.x, y: region.y }),
+    campaign.regions.map(region => Point { x: region.x, y: region.y }),
     campaign.max_degrees_per_unit,
   )
 
@@ -90,7 +91,7 @@ pub fn of_party(campaign: Campaign, place: Place, day: Day, everywhere: [Weather
       result.temperature.units - everywhere[i].temperature.units,
       campaign.max_degrees_per_unit,
       place.point(campaign),
-      gradient.Point { x: region.x, y: region.y },
+      Point { x: region.x, y: region.y },
     )
   }
 
@@ -102,7 +103,7 @@ pub fn of_party(campaign: Campaign, place: Place, day: Day, everywhere: [Weather
       rival,
       place.point(campaign),
       everywhere.map(weather => weather.temperature),
-      campaign.regions.map(region => gradient.Point { x: region.x, y: region.y }),
+      campaign.regions.map(region => Point { x: region.x, y: region.y }),
       campaign.max_degrees_per_unit,
     ) {
       (result.temperature.units - natural).abs() <= (rival - natural).abs()
@@ -154,7 +155,7 @@ spec fn normals_at(campaign: Campaign, region: Region, day: Day) -> Normals {
 
 // Its air goes by its own place, and the campaign's fronts and seed.
 spec fn air_at(campaign: Campaign, region: Region, day: Day) -> Air {
-  Sky(campaign.fronts, campaign.seed).air_at(gradient.Point { x: region.x, y: region.y }, day)
+  Sky(campaign.fronts, campaign.seed).air_at(Point { x: region.x, y: region.y }, day)
 }
 
 // The temperature that a region would have if it had no neighbours.

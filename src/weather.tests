@@ -108,7 +108,7 @@ test "cloud drifts with the campaign's own fronts" {
   (from, x, y) = each((Compass.east, -100, 0), (Compass.south, 0, 100))
   (width, days_apart, days_to_arrive) = each((200.0, 6.0, 3), (400.0, 20.0, 5))
   home = Region { name: "Home", x: 0, y: 0, band: :subarctic }
-  away = Region { ..home, name: "Away", x: gradient.Distance(x), y: gradient.Distance(y) }
+  away = Region { ..home, name: "Away", x: geometry.Distance(x), y: geometry.Distance(y) }
   pair = Campaign {
     ..lone_plain(:subarctic),
     fronts: Fronts { width, days_apart, from },
@@ -141,7 +141,7 @@ test "the first year only relabels the years" (first_year: calendar.FirstYear, d
 
 test "there's weather at the far end of every range" {
   end = each(-1, 1)
-  corner = gradient.Distance(end * 1_000_000)
+  corner = geometry.Distance(end * 1_000_000)
   peak = Region { name: "Peak", x: corner, y: corner, elevation: 20_000.0, band: each(Band.all) }
   pit = Region { ..peak, name: "Pit", x: -corner, y: -corner, elevation: -10_000.0, coast: 1.0 }
   extreme = Campaign {
@@ -157,9 +157,9 @@ test "there's weather at the far end of every range" {
 
 // The place that's `percent` of the way from one of the campaign's regions to another.
 fn place_between(world: Campaign, from: Size, to: Size, percent: Percent) -> Place {
-  length = gradient.length_between(world.regions[from].point(), world.regions[to].point())
+  length = geometry.length_between(world.regions[from].point(), world.regions[to].point())
   leg = Leg { from, to, length, rest: 0, pace: 1, ends_in_halt: true }
-  Place { leg, covered: gradient.Length.units(length.units * percent / 100) }
+  Place { leg, covered: geometry.Length.units(length.units * percent / 100) }
 }
 
 test "a party at a stop has that region's weather, even where the limit moved it" (day: Day) {
