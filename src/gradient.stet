@@ -12,17 +12,28 @@ pub type Rate = Decimal(6)
 // overflow.
 pub type Limit = Rate where 0 <= it <= 100  // degrees for each unit of distance
 
-// The most that the temperatures at two points may differ.
+// A limit is in millionths and a distance in thousandths, so their product is in billionths of a
+// degree. Temperatures are in tenths.
+const billionths_per_tenth = 100_000_000
+const squared_tenth = billionths_per_tenth * billionths_per_tenth
+
+// The square of the limit times the distance, in tenths of a degree. It's divided here, where the
+// compiler knows the product's range, since that makes the loop over every pair of regions faster.
+fn squared_allowance(limit: Limit, a: Point, b: Point, rounds_up: Bool) -> Int {
+  dx = a.x.units - b.x.units
+  dy = a.y.units - b.y.units
+  squared_billionths = i128(limit.units * limit.units) * (dx * dx + dy * dy)
+  Int((squared_billionths + if rounds_up { squared_tenth - 1 } else { 0 }) / squared_tenth)
+}
+
+// The most that the temperatures at two points may differ, rounded down to a tenth.
 fn allowed_gap(limit: Limit, a: Point, b: Point) -> Celsius {
   claim result >= 0
   claim every gap: Int {
     is_allowed(gap, limit, a, b) == (-result.units <= gap <= result.units)
   }
 
-  dx = a.x.units - b.x.units
-  dy = a.y.units - b.y.units
-  squared_billionths = i128(limit.units * limit.units) * (dx * dx + dy * dy)
-  Celsius.units(Int(squared_billionths / 10_000_000_000_000_000).isqrt())
+  Celsius.units(squared_allowance(limit, a, b, rounds_up: false).isqrt())
 }
 
 fn allowed_gap_rounded_up(limit: Limit, a: Point, b: Point) -> Celsius {
@@ -31,11 +42,7 @@ fn allowed_gap_rounded_up(limit: Limit, a: Point, b: Point) -> Celsius {
     is_allowed_rounded_up(gap, limit, a, b) == (-result.units <= gap <= result.units)
   }
 
-  dx = a.x.units - b.x.units
-  dy = a.y.units - b.y.units
-  squared_billionths = i128(limit.units * limit.units) * (dx * dx + dy * dy)
-  squared_tenths = (squared_billionths + 9_999_999_999_999_999) / 10_000_000_000_000_000
-  Celsius.units(root_rounded_up(Int(squared_tenths)))
+  Celsius.units(root_rounded_up(squared_allowance(limit, a, b, rounds_up: true)))
 }
 
 // Keeps the limit by cooling alone, and cools no point more than it has to.
