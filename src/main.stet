@@ -48,43 +48,44 @@ fn follow(world: Campaign, name: Str) -> March {
   March(world, journey) catch e { fail Failure.bad_input("journey {journey.name} {e}") }
 }
 
-fn first_day(options: Options, dates: Calendar, by_default: Day) -> Day {
-  text = options.from else return by_default
-  dates.parse_day(text) catch e { fail Failure.bad_input("--from: {e}") }
-}
+// The days that the options ask for. `last` is none without --to or -n. It isn't a Day, since -n
+// can reach past the last day number.
+data Asked { first: Day, last: i128? }
 
-// Returns none without --to.
-fn last_day(options: Options, dates: Calendar, first: Day) -> Day? {
-  last = dates.parse_day(try options.to) catch e { fail Failure.bad_input("--to: {e}") }
+fn asked_days(options: Options, dates: Calendar, default_first: Day) -> Asked {
+  first = parse_day_option("--from", options.from, dates) else default_first
+  if options.days is some(days) { return Asked { first, last: i128(first) + days - 1 } }
+
+  last = parse_day_option("--to", options.to, dates) else return Asked { first, last: none }
   if last < first {
     fail Failure.bad_input("--to is before the first day, {dates.date_text(first)}")
   }
 
-  last
+  Asked { first, last: i128(last) }
 }
 
-// Returns the first and last days to show.
-fn chosen_span(options: Options, dates: Calendar) -> (Day, Day) {
-  first = first_day(options, dates, 1)
-  if last_day(options, dates, first) is some(last) { return (first, last) }
-
-  days = options.days else default_days
-  if days - 1 > calendar.max_day - first {
-    fail Failure.bad_input("the span is too long: {calendar.BadDay.too_far}")
-  }
-
-  (first, first + days - 1)
+// Returns none if the option wasn't given.
+fn parse_day_option(option: Str, text: Text?, dates: Calendar) -> Day? {
+  dates.parse_day(try text) catch e { fail Failure.bad_input("{option}: {e}") }
 }
 
-// The same for a journey, leaving out the days that are outside it.
-fn span_within(march: March, options: Options, dates: Calendar) -> (Day, Day) {
+// Returns the first and last days to show without a journey. By default that's a week from day 1. A
+// span that passes the last day number is refused.
+fn span_without_journey(options: Options, dates: Calendar) -> (Day, Day) {
+  asked = asked_days(options, dates, default_first: 1)
+  last = Day.of(asked.last else (asked.first + default_days - 1))
+    else fail Failure.bad_input("the span is too long: {calendar.BadDay.too_far}")
+  (asked.first, last)
+}
+
+// Returns the first and last days to show of a journey. By default that's all of it. Days outside
+// it are left out, even those past the last day number, and a span is refused if none remain.
+fn span_of_journey(march: March, options: Options, dates: Calendar) -> (Day, Day) {
   claim if succeeds { march.start <= result.0 <= result.1 <= march.arrival() }
 
-  from = first_day(options, dates, march.start)
-  to = last_day(options, dates, from) else march.arrival()
-  first = max(from, march.start)
-  var last: Int = min(to, march.arrival())
-  if options.days is some(days) and days <= last - from { last = from + days - 1 }
+  asked = asked_days(options, dates, default_first: march.start)
+  first = max(asked.first, march.start)
+  last = min(asked.last else march.arrival(), march.arrival())
   if last < first {
     extent = "{dates.date_text(march.start)} to {dates.date_text(march.arrival())}"
     fail Failure.bad_input(
@@ -92,7 +93,7 @@ fn span_within(march: March, options: Options, dates: Calendar) -> (Day, Day) {
     )
   }
 
-  (first, last)
+  (first, Day(last))
 }
 
 fn run(options: Options) {
@@ -100,8 +101,8 @@ fn run(options: Options) {
   if options.seed is some(seed) { world.seed = seed }
   party: March? = if options.journey is some(name) { follow(world, name) } else { none }
   (first, last) = match party {
-    some(march) => span_within(march, options, world.calendar)
-    none => chosen_span(options, world.calendar)
+    some(march) => span_of_journey(march, options, world.calendar)
+    none => span_without_journey(options, world.calendar)
   }
 
   units: Units = if options.imperial { :imperial } else { :metric }
