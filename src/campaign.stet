@@ -51,6 +51,9 @@ pub fn Region.terrain(self) -> Terrain {
   Terrain { band: @band, elevation: @elevation, coast: @coast }
 }
 
+// Returns each region's place, in their order.
+pub fn Campaign.points(self) -> List<Point> { @regions.map(region => region.point()) }
+
 pub fn Campaign.find_region(self, name: Str) -> Int? {
   @regions.find_where(region => names.are_same(region.name, name))
 }

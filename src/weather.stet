@@ -30,6 +30,21 @@ pub fn Weather.is_harsh(self) -> Bool {
     or scales.wind_force(@wind_speed) is :gale | :storm
 }
 
+// What's the same all over the map on one day: the fronts and the season.
+type Backdrop { sky: Sky, day: Day, summer_share: F64 }
+
+fn Backdrop.new(campaign: Campaign, day: Day) -> Backdrop {
+  Backdrop {
+    sky: Sky(campaign.fronts, campaign.seed),
+    day,
+    summer_share: climate.summer_share(campaign.calendar, campaign.midwinter_month(), day),
+  }
+}
+
+fn Backdrop.air_at(self, point: Point) -> Air { @sky.air_at(point, @day) }
+
+fn Backdrop.normals_of(self, region: Region) -> Normals { region.terrain().normals(@summer_share) }
+
 // Returns the weather of each of the campaign's regions, in their order. It always works out the
 // whole map, since a region that isn't shown still pulls on its neighbours' temperatures.
 pub fn of_day(campaign: Campaign, day: Day) -> List<Weather> uses nothing {
@@ -66,11 +81,10 @@ pub fn of_day(campaign: Campaign, day: Day) -> List<Weather> uses nothing {
     )
   }
 
-  sky = Sky(campaign.fronts, campaign.seed)
-  summer_share = climate.summer_share(campaign.calendar, campaign.midwinter_month(), day)
-  points = campaign.regions.map(region => region.point())
-  normals = campaign.regions.map(region => region.terrain().normals(summer_share))
-  airs = points.map(point => sky.air_at(point, day))
+  backdrop = Backdrop(campaign, day)
+  points = campaign.points()
+  normals = campaign.regions.map(region => backdrop.normals_of(region))
+  airs = points.map(point => backdrop.air_at(point))
   natural = List.filled_by(points.size, i => natural_temperature(normals[i], airs[i]))
   temperatures = gradient.limited(natural, points, campaign.max_degrees_per_unit)
   List.filled_by(points.size, i => Weather(normals[i], airs[i], temperatures[i]))
@@ -113,13 +127,11 @@ pub fn of_party(campaign: Campaign, place: Place, day: Day, everywhere: [Weather
   claim result.is_harsh() == is_harsh_at(campaign, place, day)
 
   (normals, air) = conditions_at(campaign, place, day)
-  temperatures = everywhere.map(weather => weather.temperature)
-  points = campaign.regions.map(region => region.point())
   temperature = gradient.fitted(
     natural_temperature(normals, air),
     place.point(campaign),
-    temperatures,
-    points,
+    everywhere.map(weather => weather.temperature),
+    campaign.points(),
     campaign.max_degrees_per_unit,
   )
   Weather(normals, air, temperature)
@@ -134,16 +146,14 @@ pub fn is_harsh_at(campaign: Campaign, place: Place, day: Day) -> Bool uses noth
 
 // The climate and the fronts at a party's place.
 fn conditions_at(campaign: Campaign, place: Place, day: Day) -> (Normals, Air) {
-  air = Sky(campaign.fronts, campaign.seed).air_at(place.point(campaign), day)
-  summer_share = climate.summer_share(campaign.calendar, campaign.midwinter_month(), day)
+  backdrop = Backdrop(campaign, day)
+  air = backdrop.air_at(place.point(campaign))
 
   // A stop's climate isn't mixed, since floats could leave it slightly off the region's own.
-  if place.stop() is some(region) {
-    return (campaign.regions[region].terrain().normals(summer_share), air)
-  }
+  if place.stop() is some(region) { return (backdrop.normals_of(campaign.regions[region]), air) }
 
-  from = campaign.regions[place.leg.from].terrain().normals(summer_share)
-  to = campaign.regions[place.leg.to].terrain().normals(summer_share)
+  from = backdrop.normals_of(campaign.regions[place.leg.from])
+  to = backdrop.normals_of(campaign.regions[place.leg.to])
   (from.toward(to, F64(place.covered.units) / F64(place.leg.length.units)), air)
 }
 
@@ -158,7 +168,7 @@ spec fn air_at(campaign: Campaign, region: Region, day: Day) -> Air {
   Sky(campaign.fronts, campaign.seed).air_at(Point { x: region.x, y: region.y }, day)
 }
 
-// The temperature that a region would have if it had no neighbours.
+// The temperature that a region's or a party's climate and fronts give, before the limit applies.
 fn natural_temperature(normals: Normals, air: Air) -> Celsius {
   Celsius.from_float(normals.temperature + normals.swing * air.warmth, :half_even)
     else panic("the climates and the fronts have bounded temperatures")
