@@ -25,11 +25,11 @@ fn Compass.turned(self, eighths: F64) -> Compass {
 
 // These ranges keep every sample within the coordinates that the noise is defined for.
 pub type Width = F64 where 0.001 <= it <= 1e9, "must be 0.001 to 1000000000"
-pub type Pace = F64 where 0.1 <= it <= 1e9, "must be 0.1 to 1000000000"
+pub type DaysApart = F64 where 0.1 <= it <= 1e9, "must be 0.1 to 1000000000"
 
 pub data Fronts {
-  width: Width = 1000.0,   // the distance from one storm to the next
-  days_apart: Pace = 6.0,  // how long they take to drift that far
+  width: Width = 1000.0,        // the distance from one storm to the next
+  days_apart: DaysApart = 6.0,  // how long they take to drift that far
   from: Compass = :west,
 }
 

@@ -175,17 +175,17 @@ fn natural_temperature(normals: Normals, air: Air) -> Celsius {
 }
 
 // As the air gets damper, clouds form, then something falls from them, and then they fill the sky.
-const first_cloud = 0.15
-const first_drops = 0.62
-const full_cloud = 0.72
-const downpour = 1.0
+const first_cloud_dampness = 0.15
+const first_drops_dampness = 0.62
+const full_cloud_dampness = 0.72
+const downpour_dampness = 1.0
 
 fn Weather.new(normals: Normals, air: Air, temperature: Celsius) -> Weather {
   claim result.temperature == temperature
 
   dampness = normals.humidity + 0.65 * air.storminess
-  cover = (dampness - first_cloud) / (full_cloud - first_cloud)
-  heaviness = max(dampness - first_drops, 0.0) / (downpour - first_drops)
+  cover = (dampness - first_cloud_dampness) / (full_cloud_dampness - first_cloud_dampness)
+  heaviness = max(dampness - first_drops_dampness, 0.0) / (downpour_dampness - first_drops_dampness)
   depth = Depth.from_float(normals.downpour * heaviness * heaviness.sqrt(), :half_even)
     else panic("the climates and the fronts have bounded dampness")
   Weather {
