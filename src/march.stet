@@ -53,13 +53,14 @@ pub fn March.new(campaign: Campaign, journey: Journey) -> March uses nothing {
   var mornings = List<Morning>(), covered: Length = 0
   for leg in route.legs {
     for _ in 0..leg.rest {
-      _ = day_of_journey(route.start, mornings.size)
+      refuse_if_overdue(route.start, mornings.size)
       mornings.push(Morning { place: Place { leg, covered: 0 }, activity: :resting })
     }
 
     while covered < leg.length {
+      refuse_if_overdue(route.start, mornings.size)
       place = Place { leg, covered }
-      is_slowed = weather.is_harsh_at(campaign, place, day_of_journey(route.start, mornings.size))
+      is_slowed = weather.is_harsh_at(campaign, place, route.start + mornings.size)
       mornings.push(Morning { place, activity: if is_slowed { :half_pace } else { :full_pace } })
       covered += if is_slowed { leg.pace.div(2, :up) } else { leg.pace }
     }
@@ -68,19 +69,19 @@ pub fn March.new(campaign: Campaign, journey: Journey) -> March uses nothing {
     covered = if leg.ends_in_halt { 0 } else { covered - leg.length }
   }
 
-  _ = day_of_journey(route.start, mornings.size)
+  refuse_if_overdue(route.start, mornings.size)
   leg = route.legs[route.legs.size - 1]
   mornings.push(Morning { place: Place { leg, covered: leg.length }, activity: :arrived })
   March { name: journey.name, start: route.start, mornings }
 }
 
-// Returns the day that comes `elapsed` days after the start, or fails if no journey may last to it.
-fn day_of_journey(start: Day, elapsed: Size) -> Day {
+// Fails if no journey may last to the day that comes `elapsed` days after its start. Every morning
+// goes through this before it's added, so even the slowest march is cut short.
+fn refuse_if_overdue(start: Day, elapsed: Size) {
   claim fails == (elapsed >= 10_000 or start + elapsed > max_day)
-  claim if succeeds { result == start + elapsed }
 
   if elapsed >= max_days { fail NoArrival.too_long }
-  Day.of(start + elapsed) else fail NoArrival.past_last_day
+  if elapsed > max_day - start { fail NoArrival.past_last_day }
 }
 
 pub fn March.arrival(self) -> Day { @start + @mornings.size - 1 }
