@@ -22,9 +22,9 @@ pub fn temperature(weather: Weather) -> Int {
   if weather.precipitation is :snow(_) { min(degrees, freezing_fahrenheit - 1) } else { degrees }
 }
 
-fn fahrenheit(celsius: Celsius) -> Int { scaled(celsius.units, 9, 50) + freezing_fahrenheit }
+// A Celsius degree is 9/5 of a Fahrenheit one, and `units` counts tenths of it.
+fn fahrenheit(celsius: Celsius) -> Int { scaled(celsius.units, 9, 5 * 10) + freezing_fahrenheit }
 
-// An inch is 254 tenths of a millimetre. Whatever falls shows as more than nothing.
 pub fn rain(millimetres: Depth) -> RainInches {
   claim result >= 0.01
   claim if millimetres.units >= 2 {
@@ -33,10 +33,9 @@ pub fn rain(millimetres: Depth) -> RainInches {
     result == 0.01
   }
 
-  RainInches.units(max(scaled(millimetres.units, 100, 254), 1))
+  RainInches.units(inch_units(millimetres))
 }
 
-// A tenth of a centimetre is a millimetre, and ten inches are 254 of those.
 pub fn snow(centimetres: Depth) -> SnowInches {
   claim result >= 0.1
   claim if centimetres.units >= 2 {
@@ -45,8 +44,13 @@ pub fn snow(centimetres: Depth) -> SnowInches {
     result == 0.1
   }
 
-  SnowInches.units(max(scaled(centimetres.units, 100, 254), 1))
+  SnowInches.units(inch_units(centimetres))
 }
+
+// An inch is 254 tenths of a millimetre, so 100/254 turns rain's tenths into hundredths of an inch.
+// Snow is counted in tenths of a centimetre and of an inch. Both are ten times as deep as rain's
+// units, so the same fraction converts it. Whatever falls shows as more than nothing.
+fn inch_units(depth: Depth) -> Int { max(scaled(depth.units, 100, 254), 1) }
 
 // A mile is 1.609344 km.
 pub fn miles_an_hour(speed: Speed) -> Int {
