@@ -23,9 +23,9 @@
 - A campaign may have any number of regions. Every pair is compared on each day that's shown, even if
   only one region is, so adding or moving a region can change its neighbours' temperatures.
 - Each region ends up halfway between what it would be if regions were only cooled, and if they were
-  only warmed, with an odd tenth coming off the warm side. So a region may move though its neighbour's
-  giving way would have been enough. With -10, 30 and 10°C in a row, and 10 degrees allowed between
-  neighbours, the answer is 5, 15 and 15.
+  only warmed, with an odd tenth coming off the warm side. The biggest change is as small as it can
+  be, but a region may move though its neighbour's giving way would have been enough. With -10, 30 and
+  10°C in a row, and 10 degrees allowed between neighbours, the answer is 5, 15 and 15.
 
 ### Days and seasons
 - Every year is the same length. A festival between two months can be written as a month of one day.

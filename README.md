@@ -1,8 +1,13 @@
 # Regional Campaign Weather Almanac
 
-Prints the daily temperature, cloud, precipitation and wind for the regions of a roleplaying
-campaign. Seasons follow each region's climate band, and fronts drift across the map, so a storm on
-the coast today is in the mountains tomorrow.
+This command is for game masters who want believable weather in a long roleplaying campaign. You
+describe your map's regions and your calendar once, and it prints each region's temperature, cloud,
+precipitation and wind for any span of days. Seasons follow each region's climate band, and fronts
+drift across the map, so a storm on the coast today is in the mountains tomorrow. It can also follow
+a travelling party. The same seed always gives the same almanac.
+
+## Printing an almanac
+From the top of this project, build the program, and then ask for three days of the example campaign:
 
     stet build -o tmp/almanac
     tmp/almanac examples/sundered-coast.json --from "3 Thaw 1492" -n 3 -r Gullhaven -r "Crow Pass"
@@ -23,6 +28,8 @@ The Sundered Coast, seed 20
   Crow Pass  -10.6°C  overcast 100%  heavy snow 21.7 cm  breeze SW 18 km/h
 ```
 
+The first argument is the campaign's file. These options choose what's shown:
+
 | Option | Meaning |
 |-|-|
 | `--from DAY` | The first day, as a day number or a date. It's day 1 by default. |
@@ -36,34 +43,15 @@ On a terminal, the almanac opens in `$PAGER`, or else `less`. It's printed in fu
 `less`, or if you set `PAGER=`. The exit code is 2 for a mistake in the command or the campaign, and 3
 if the output or the pager failed. A pipe that closes early, as with `| head`, ends it quietly with 141.
 
-## Imperial units
-`--imperial` converts the weather of regions and parties. Here's one row without it and with it:
-
-```text
-  Gullhaven    8.7°C  overcast 100%  heavy rain 21.8 mm  wind SW 52 km/h
-  Gullhaven     48°F  overcast 100%  heavy rain 0.86 in  wind SW 32 mph
-```
-
-Each figure is converted from the printed metric one, and rounded to the nearest, with halves going
-upward.
-- **Temperature** is in whole degrees, so 12.5°C is 55°F, and -22.5°C is -8°F. There's one exception.
-  Snow is reported only below freezing, so when it snows, -0.1°C and -0.2°C are 31°F and not 32°F.
-- **Rain and snow** are in inches, with two decimal places for rain and one for snow. If anything
-  falls, it shows as at least 0.01 of rain or 0.1 of snow.
-- **Wind** is in whole miles an hour.
-
-The words still go by the metric figures, so 0.59 in may be rain or heavy rain. Distances to go stay
-in the map's own unit. The campaign stays metric too: elevations are in metres, and its limit applies
-to the Celsius figures, before they're converted.
-
 ## Describing a campaign
-Copy [examples/sundered-coast.json](examples/sundered-coast.json). Distances are in your map's own
-unit, and the defaults suit miles or kilometres.
+A campaign is a JSON file. To start one, copy
+[examples/sundered-coast.json](examples/sundered-coast.json). Distances are in your map's own unit,
+and the defaults suit miles or kilometres.
 
 | Field | Meaning | Default |
 |-|-|-|
 | `name`, `seed` | The title, and a whole number from 0 up that chooses the weather | |
-| `max_degrees_per_unit` | The most that two regions may differ, in °C for each unit between them | |
+| `max_degrees_per_unit` | The limit: the most that two regions may differ, in °C for each unit between them | |
 | `calendar.months` | Each month's `name` and `days`, in order | |
 | `calendar.first_year` | The year that begins on day 1 | 1 |
 | `coldest_month` | The month whose middle is midwinter | the first |
@@ -144,60 +132,52 @@ otherwise, and days outside the journey are left out. Regions follow the party o
 them. The exit code is 2 if no days remain, or if the party hasn't arrived by its 10,000th day or the
 last day number, whichever days you asked for.
 
+## Imperial units
+The weather is shown in degrees Celsius, millimetres of rain, centimetres of snow and kilometres an
+hour, unless `--imperial` converts it. Here's one row without that option and with it:
+
+```text
+  Gullhaven    8.7°C  overcast 100%  heavy rain 21.8 mm  wind SW 52 km/h
+  Gullhaven     48°F  overcast 100%  heavy rain 0.86 in  wind SW 32 mph
+```
+
+Each figure is converted from the printed metric one, and rounded to the nearest, with halves going
+upward.
+- **Temperature** is in whole degrees, so 12.5°C is 55°F, and -22.5°C is -8°F. There's one exception.
+  Snow is reported only below freezing, so when it snows, -0.1°C and -0.2°C are 31°F, though a dry
+  day as cold is 32°F.
+- **Rain and snow** are in inches, with two decimal places for rain and one for snow. If anything
+  falls, it shows as at least 0.01 of rain or 0.1 of snow.
+- **Wind** is in whole miles an hour.
+
+The words still go by the metric figures, so 0.59 in may be rain or heavy rain. Distances to go stay
+in the map's own unit. The campaign stays metric too: elevations are in metres, and its limit applies
+to the Celsius figures, before they're converted.
+
 ## What's proved, and what's tested
-Proved, for every campaign and day:
-- **The limit.** No two regions' Celsius temperatures differ by more than the limit times the
-  distance between them.
-- **How it's kept.** If the whole map already keeps the limit, no temperature changes. Otherwise the
-  warm side and the cold side give way equally, to a tenth of a degree. Each region ends up halfway
-  between what it would be if regions were only cooled, and if they were only warmed. The biggest
-  change is as small as it can be, but another region may move several degrees further than it had to
-  (see NOTES.md).
-- **Dates.** A day number converts to a date and back to the same number. The date that's printed
-  for it is that date, and is a real month and day of the calendar.
-- **Snow.** For regions and parties alike, it snows only below 0 °C, and rains only at 0 °C or above.
-  A row shows its weather's temperature, and reports snow only if that's below 0°C, or 32°F with
-  `--imperial`.
-- **What the weather goes by.** A region's weather is worked out from its own place and terrain, and
-  the campaign's seed, fronts, calendar and coldest month. Other regions and the limit affect it only
-  through its temperature, which decides between rain and snow. They aren't meant to change its cloud,
-  its wind or how much falls, but that part isn't proved.
-- **What's shown.** Each chosen region has a row for the day. Its weather is the same whichever other
-  days and regions are shown, and so are a party's place and weather.
-- **The bands.** In the table of climates, every band's summer is warmer than its winter. Both get
-  warmer from polar to tropical, in the order listed above, except that an arid summer is the hottest.
-- **Journeys and regions.** A campaign's journeys change no region's weather. A party at a stop has
-  exactly that region's weather.
-- **A party's temperature** differs from each region's by no more than the limit for their distance,
-  rounded up to a tenth. It moves as little as that allows from what its climate and fronts give.
-- **The march.** A day's march counts as half pace just when the party's weather is heavy rain, heavy
-  snow, a gale or a storm. A party rests and arrives only at a stop. A journey that's accepted arrives
-  by its 10,000th day and the last day number.
-- **Imperial units.** A row describes the same weather in either units, and each conversion rounds as
-  [described above](#imperial-units). It never rains below 32 °F. The units don't change the word
-  that's chosen for the rain, snow or wind, such as "drizzle" or "gale".
+These are proved for every campaign and day, though the proofs don't rule out a crash:
+- **The limit holds** between any two regions' Celsius temperatures. It changes none if the whole map
+  already keeps it, and otherwise the warm and cold sides give way equally, to a tenth of a degree. A
+  party keeps within the limit of every region, rounded up to a tenth.
+- **Every printed date is real,** and a day number converts to its date and back.
+- **Snow is reported only below freezing,** in either units, and it never rains below freezing.
+- **Showing other days or regions changes no weather,** and a journey changes no region's. A party at
+  a stop has exactly that region's weather.
+- **A day's march counts as half pace** just in heavy rain, heavy snow, a gale or a storm. A journey
+  that's accepted arrives by its 10,000th day.
+- **Each band's summer is warmer than its winter** in the table of climates. Both get warmer from
+  polar to tropical, except that an arid summer is the hottest.
+- **Imperial conversions round** as [described above](#imperial-units).
 
 The compiler also checks that the weather can't depend on a clock, a file or fresh random numbers.
-The proofs don't rule out a crash.
+The campaign's ranges, names and journeys are checked each time that it's read.
 
-Only tested:
-- **The formulas** for seasons, terrain, fronts, cloud, precipitation and wind. No proof says that
-  their answers are sensible. Tests cover each band's winter and summer, the coldest month, the drift
-  of the fronts, and the far ends of the ranges.
-- **That a seed gives the almanac that it always gave.** Tests pin the whole text of two campaigns,
-  each with every band, for 3,610 and 1,000 days.
-- **Reading** the campaign, the options and a typed date, matching names, and choosing the days and
-  regions to show.
-- **Most of the printed text,** in either units. That's a row's cloud, precipitation and wind, the line
-  under a party's row (including "half pace"), the columns and the pager. A script checks the limit,
-  the dates and the snow again on what the built program prints.
-- **Where a party is.** That's its route, how far it goes each day, which stops it rests and arrives
-  at, and that a journey which arrives in time isn't refused. A script compares the built program's
-  progress with a plain model's, on 82 journeys of up to 10,000 days, and checks the rules for a
-  party's weather again.
-- **The rest of a party's weather on the road:** the mixing of climates, and that its cloud,
-  precipitation and wind are the right ones for its place.
-- **That `--imperial` changes nothing else.** A script converts over 40,000 days of metric almanacs
-  with exact fractions, and compares the whole text with what the option prints.
+These are only tested:
+- The formulas give sensible weather, and a seed gives the almanac that it always gave.
+- The campaign and the options are read correctly, and choose the right days and regions.
+- A party goes the right distance each day, stops where it should, and has the right climate and
+  fronts on the road. A journey that arrives in time isn't refused.
+- A row prints the right cloud, precipitation and wind, and a party's progress is printed correctly.
+- `--imperial` changes nothing but the figures and their units, and the pager gets the whole almanac.
 
-Checked at run time: the campaign's ranges, names and journeys, as it's read.
+`stet prove` checks the proofs, and `stet test --scripts` runs the tests.
