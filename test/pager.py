@@ -3,6 +3,8 @@
 import os
 import pathlib
 import pty
+import select
+import shutil
 import subprocess
 
 EXAMPLE = pathlib.Path(__file__).resolve().parent.parent / "examples" / "sundered-coast.json"
@@ -42,3 +44,18 @@ assert pathlib.Path("first").read_text() == "The Sundered Coast, seed 20\n"
 # A pager that fails is reported.
 failed = run(7, "cat > /dev/null; exit 5")
 assert failed.returncode == 3 and b"the almanac is incomplete" in failed.stderr, failed
+
+# With no PAGER and no less, the whole almanac is printed on the terminal.
+os.mkdir("programs")
+for program in ["sh", "cat"]:
+    os.symlink(shutil.which(program), f"programs/{program}")
+
+keyboard, terminal = pty.openpty()
+command = [os.environ["PROGRAM"], EXAMPLE, "--days", "1"]
+bare = {"TERM": "xterm", "PATH": os.path.abspath("programs")}
+subprocess.run(command, env=bare, stdin=terminal, stdout=terminal, timeout=60, check=True)
+expected = subprocess.check_output(command).replace(b"\n", b"\r\n")
+shown = b""
+while len(shown) < len(expected) and select.select([keyboard], [], [], 10)[0]:
+    shown += os.read(keyboard, 4096)
+assert shown == expected, shown
