@@ -52,12 +52,18 @@ pub fn March.new(campaign: Campaign, journey: Journey) -> March uses nothing {
   route = journey.route(campaign) catch _ { panic("journeys are checked as a campaign is read") }
   var mornings = List<Morning>(), covered: Length = 0
   for leg in route.legs {
+    invariant is_under_way(mornings)
+
     for _ in 0..leg.rest {
+      invariant is_under_way(mornings)
+
       refuse_if_overdue(route.start, mornings.size)
       mornings.push(Morning { place: Place { leg, covered: 0 }, activity: :resting })
     }
 
     while covered < leg.length {
+      invariant is_under_way(mornings)
+
       refuse_if_overdue(route.start, mornings.size)
       place = Place { leg, covered }
       is_slowed = weather.is_harsh_at(campaign, place, route.start + mornings.size)
@@ -73,6 +79,15 @@ pub fn March.new(campaign: Campaign, journey: Journey) -> March uses nothing {
   leg = route.legs[route.legs.size - 1]
   mornings.push(Morning { place: Place { leg, covered: leg.length }, activity: :arrived })
   March { name: journey.name, start: route.start, mornings }
+}
+
+// The party hasn't arrived on any of these mornings, and has rested only at stops.
+spec fn is_under_way(mornings: [Morning]) -> Bool {
+  every morning in mornings {
+    morning.activity is not :arrived
+      and morning.place.covered != morning.place.leg.length
+      and (morning.activity is not :resting or morning.place.covered == 0)
+  }
 }
 
 // Fails if no journey may last to the day that comes `elapsed` days after its start. Every morning
