@@ -186,6 +186,7 @@ pub fn fitted(
   // Any two of these ranges overlap, so moving into one never leaves an earlier one.
   var temperature = natural
   for i, other in temperatures {
+    // The temperature is within the range of every point so far.
     invariant every j in 0..i {
       (temperature.units - temperatures[j].units).abs()
         <= allowed_gap_rounded_up(limit, point, points[j]).units

@@ -55,15 +55,11 @@ pub fn March.new(campaign: Campaign, journey: Journey) -> March uses nothing {
     invariant is_under_way(mornings)
 
     for _ in 0..leg.rest {
-      invariant is_under_way(mornings)
-
       refuse_if_overdue(route.start, mornings.size)
       mornings.push(Morning { place: Place { leg, covered: 0 }, activity: :resting })
     }
 
     while covered < leg.length {
-      invariant is_under_way(mornings)
-
       refuse_if_overdue(route.start, mornings.size)
       place = Place { leg, covered }
       is_slowed = weather.is_harsh_at(campaign, place, route.start + mornings.size)
